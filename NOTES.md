@@ -1,0 +1,13 @@
+# Notes
+
+## Open questions about the spec
+- **What is an accent?** The spec doesn't say. Here it's any mark from U+0300 to U+036F, whether it follows its letter or is composed with it, and also what sets ł, đ, ø, ħ, ŧ and ı apart from l, d, o, h, t and i. So ñ and ç are accented letters. ß, æ and œ aren't, since a keyboard turns them into two letters.
+- **May a word that has an accent gain another?** Here it may, so "compañia" becomes "compañía". A letter that has an accent is never touched, and a clue that contradicts it doesn't match.
+- **What does the threshold hold back in an unseen word?** Here each letter has its own deciding clue, and each is held to the threshold by itself. So such a word can gain one accent and not another.
+
+## Rules that must always hold
+1. Only accents change. Stripping them from the output gives the same text as stripping them from the input.
+2. An accent that I typed is kept.
+3. The strongest clue that matches decides.
+4. A word stays as I typed it if that clue is below my threshold.
+5. Every change is reported, with its clue and that clue's strength.

@@ -21,3 +21,38 @@ test "a letter strips to the same thing whether it's composed or not" {
     if unicode.is_letter(c) and parts.chars.any(is_accent) { expect strip("{c}") == strip(parts) }
   }
 }
+
+expect split("n\u{303}u\u{323}\u{301}é") == ["n\u{303}", "u\u{323}\u{301}", "é"]
+expect split("").is_empty()
+
+test spelling {
+  "Esta"            => "esta"
+  "ESTA\u{301}"     => "está"
+  "ŁÓDŹ"            => "łódź"
+  "I\u{307}zmir"    => "izmir"
+  "J\u{30c}"        => "ǰ"
+  "E\u{301}\u{323}" => "ẹ\u{301}"
+}
+
+test agrees {
+  "compania", "compañía"        => true
+  "COMPAÑIA", "compañía"        => true
+  "compan\u{303}ia", "compañía" => true
+  "está", "esta"                => false
+  "pèche", "pêche"              => false
+  "viêt", "việt"                => false
+}
+
+test add_accents {
+  "Esta", "está"                => "Está"
+  "LODZ", "łódź"                => "ŁÓDŹ"
+  "compan\u{303}ia", "compañía" => "compan\u{303}ía"
+  "pèche", "pêché"              => "pèché"
+  "Oro", "ọ\u{300}rọ\u{300}"    => "Ọ\u{300}rọ\u{300}"
+  "Isik", "ışık"                => "Işık"
+  "J", "ǰ"                      => "J\u{30c}"
+}
+
+test "adding accents changes nothing else" (typed: Text, wanted: Text) {
+  expect strip(add_accents(typed, wanted)) == strip(typed)
+}

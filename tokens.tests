@@ -1,0 +1,36 @@
+fn keys(text: Str) -> Text {
+  sentences(text).map(sentence => sentence.map(token => token.key).join(" ")).join(" | ")
+}
+
+fn words(text: Str) -> Text {
+  all_tokens = sentences(text).list().flat_map(sentence => sentence)
+  all_tokens.filter(token => token.is_word).map(token => text[token.start..token.end]).join(" ")
+}
+
+test keys {
+  ""                         => ""
+  " \n\u{a0}"                => ""
+  "¿Dónde ESTÁ? Aquí,\nsí. " => "¿ donde esta ? | aqui , si ."
+  "l'e\u{301}te\u{301} 2027" => "l ' ete <number>"
+  "Ve a www.camion.es ya"    => "ve a <address> ya"
+}
+
+test words {
+  "¡Sí, señor!"                               => "Sí señor"
+  "peut-e\u{302}tre"                          => "peut e\u{302}tre"
+  "mp3 max_size 2do \u{301} solo"             => "solo"
+  "a jose@camion.es (https://x.es/mas) y mas" => "a y mas"
+}
+
+test "tokens are in order, and leave out only spaces" (text: Text) {
+  var done = 0
+  for sentence in sentences(text) {
+    for token in sentence {
+      expect done <= token.start < token.end
+      expect text[done..token.start].chars.all(c => c.is_space())
+      done = token.end
+    }
+  }
+
+  expect text[done..].chars.all(c => c.is_space())
+}

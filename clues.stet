@@ -1,0 +1,84 @@
+// The kinds of clue, and how to find those that hold at a place in a text.
+
+import ./tokens { Token }
+
+// Something about a word's surroundings that may tell how it's spelled. The texts in a clue are in
+// lower case and have no accents. A punctuation mark counts as a word, and so do <number>,
+// <address>, and the <start> and <end> of the sentence.
+pub type Clue =
+  | usual  // This always holds. It stands for the spelling that's most common.
+  | previous_word(Text)
+  | next_word(Text)
+  | previous_ending(Text)
+  | next_ending(Text)
+  | between(Text, Text)
+  | previous_words(Text, Text)
+  | next_words(Text, Text)
+
+// Of two clues that are equally strong, the one with the lower precedence is ranked first. Two
+// that hold at the same place never have the same precedence.
+pub fn Clue.precedence(self) -> (Int, Int) {
+  match self {
+    :usual => (0, 0)
+    :previous_word(_) => (1, 0)
+    :next_word(_) => (2, 0)
+    :previous_ending(ending) => (3, ending.size)
+    :next_ending(ending) => (4, ending.size)
+    :between(_, _) => (5, 0)
+    :previous_words(_, _) => (6, 0)
+    :next_words(_, _) => (7, 0)
+  }
+}
+
+pub Clue is Shown {
+  fn text(self) -> Text {
+    match self {
+      :usual => "the usual spelling"
+      :previous_word(word) => "after \"{word}\""
+      :next_word(word) => "before \"{word}\""
+      :previous_ending(ending) => "after a word that ends in \"{ending}\""
+      :next_ending(ending) => "before a word that ends in \"{ending}\""
+      :between(previous, next) => "between \"{previous}\" and \"{next}\""
+      :previous_words(first, second) => "after \"{first} {second}\""
+      :next_words(first, second) => "before \"{first} {second}\""
+    }
+  }
+}
+
+const longest_ending = 3
+
+// Returns every clue that holds for the word at this position.
+pub fn around_word(sentence: [Token], at: Size) -> List<Clue> {
+  previous = key_at(sentence, at - 1)
+  next = key_at(sentence, at + 1)
+  var found: List<Clue> = [
+    :usual,
+    :previous_word(previous),
+    :next_word(next),
+    :between(previous, next),
+    :previous_words(key_at(sentence, at - 2), previous),
+    :next_words(next, key_at(sentence, at + 2)),
+  ]
+
+  for ending in endings_at(sentence, at - 1) { found.push(:previous_ending(ending)) }
+  for ending in endings_at(sentence, at + 1) { found.push(:next_ending(ending)) }
+  found
+}
+
+fn key_at(sentence: [Token], at: Int) -> Text {
+  if at < 0 { "<start>" } else if at >= sentence.size { "<end>" } else { sentence[at].key }
+}
+
+// An ending is never the whole word, which is a clue of its own.
+fn endings_at(sentence: [Token], at: Int) -> List<Text> {
+  token = sentence.get(at) else return []
+  if not token.is_word { return [] }
+
+  chars = token.key.char_list()
+  var endings = List<Text>()
+  for size in 1..min(longest_ending + 1, chars.size) {
+    endings.push(Text.from_chars(chars.last_items(size)))
+  }
+
+  endings
+}

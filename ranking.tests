@@ -1,0 +1,46 @@
+fn ranked(seen: [(Clue, Str, Int)]) -> DecisionList {
+  var tally = Tally.new()
+  for (clue, spelling, times) in seen {
+    for _ in 0..times { tally.add(clue, spelling) }
+  }
+
+  tally.ranked()
+}
+
+fn esta() -> DecisionList {
+  ranked([
+    (:usual, "esta", 7),
+    (:usual, "está", 5),
+    (:next_word("casa"), "esta", 1),
+    (:next_word("en"), "está", 4),
+    (:previous_word("y"), "está", 1),
+    (:previous_word("y"), "esta", 1),
+  ])
+}
+
+test "clues are ranked by how often they were right, and then by how often they were seen" {
+  lines = esta().rules.map(r => "{r.spelling} {r.clue} {r.hits}/{r.cases} {r.strength.to_fixed(3)}")
+  expect lines == [
+    `está before "en" 4/4 0.976`,
+    `esta before "casa" 1/1 0.917`,
+    `esta the usual spelling 7/12 0.582`,
+    `esta after "y" 1/2 0.500`,
+  ]
+}
+
+test "the strongest clue decides, wherever it comes among those found" {
+  list = esta()
+  expect list.strongest([:usual, :next_word("en"), :previous_word("y")], _ => true) == list.rules[0]
+  expect list.strongest([:previous_word("y"), :usual], _ => true) == list.rules[2]
+  expect list.strongest([:next_word("tarde")], _ => true) is none
+}
+
+test "a clue for a spelling that isn't allowed is passed over" {
+  list = esta()
+  expect list.strongest([:next_word("en"), :usual], spelling => spelling != "está") == list.rules[2]
+}
+
+test "of two equally strong clues, the simpler decides" {
+  list = ranked([(:between("y", "en"), "esta", 2), (:next_word("en"), "está", 2)])
+  expect list.strongest([:between("y", "en"), :next_word("en")], _ => true)?.spelling == "está"
+}

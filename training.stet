@@ -1,0 +1,49 @@
+// Learns decision lists from correctly written samples.
+
+import ./clues
+import ./letters
+import ./ranking { DecisionList, Tally }
+import ./tokens
+
+// The spellings that the samples have for each word, by the word's key.
+pub type Spellings = Map<Text, List<Text>>
+
+pub data KnownWord { is_ambiguous: Bool, list: DecisionList }
+
+pub fn find_spellings(samples: [Text]) -> Spellings {
+  var spellings = Map<Text, List<Text>>()
+  for sample in samples {
+    for sentence in tokens.sentences(sample) {
+      for token in sentence {
+        if not token.is_word { continue }
+        spelling = letters.spelling(sample[token.start..token.end])
+        spellings.get_or_insert(token.key, []).push_unique(spelling)
+      }
+    }
+  }
+
+  spellings
+}
+
+// Context is only gathered for ambiguous words, since it has nothing to say about the others.
+pub fn learn_words(samples: [Text], spellings: Spellings) -> Map<Text, KnownWord> {
+  var tallies = Map<Text, Tally>()
+  for sample in samples {
+    for sentence in tokens.sentences(sample) {
+      for at, token in sentence {
+        if not token.is_word { continue }
+        spelling = letters.spelling(sample[token.start..token.end])
+        edit tally = tallies.get_or_insert_by(token.key, () => Tally.new())
+        if spellings[token.key].size == 1 {
+          tally.add(:usual, spelling)
+        } else {
+          for clue in clues.around_word(sentence, at) { tally.add(clue, spelling) }
+        }
+      }
+    }
+  }
+
+  Map.of_pairs(tallies.map((key, tally) => {
+    (key, KnownWord { is_ambiguous: spellings[key].size > 1, list: tally.ranked() })
+  }))
+}

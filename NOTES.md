@@ -11,3 +11,10 @@
 3. The strongest clue that matches decides.
 4. A word stays as I typed it if that clue is below my threshold.
 5. Every change is reported, with its clue and that clue's strength.
+
+## Other rules
+- Context stops at `.`, `!`, `?` and `…`, and at the end of a sample. A line break is just a space.
+- An apostrophe or a hyphen separates words.
+- Each clue stands for the spelling that it was seen with most. On a tie, that's the one that sorts first by code point, so a bare letter comes before an accented one.
+- Of two equally strong clues, the one whose kind comes first in `Clue` decides, and of two endings, the shorter.
+- A known word whose typed accents agree with no matching clue stays as typed, and isn't reported.

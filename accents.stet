@@ -3,14 +3,20 @@
 pub module
 
 import ./clues
+import ./decisions
 import ./letters
 import ./ranking
-import ./tokens
+import ./tokens { Token }
 import ./training { KnownWord }
 
 pub type Clue = clues.Clue
+pub type Decision = decisions.Decision
+pub type Outcome = decisions.Outcome
 pub type Rule = ranking.Rule
 pub type Strength = ranking.Strength
+
+// A clue that was right three times out of four falls just short of this.
+pub const default_threshold: Strength = 0.75
 
 // Returns the text as a keyboard without accents would have it, so that "Está" becomes "Esta".
 pub fn strip(text: Str) -> Text { letters.strip(text) }
@@ -34,4 +40,44 @@ pub fn Model.ambiguous_words(self) -> List<Text> {
 pub fn Model.rules(self, word: Str) -> List<Rule> {
   known = @words.get(tokens.key_of(word)) else return []
   known.list.rules
+}
+
+// `decisions` is in the order of the text. It has every change, and the ambiguous words that stayed
+// as they were typed.
+pub data Restored { text: Text, decisions: List<Decision> }
+
+pub fn Restored.changes(self) -> List<Decision> {
+  @decisions.filter(decision => decision.outcome == :changed)
+}
+
+// Puts the accents back. The strongest clue that matches decides each word, and if it's below the
+// threshold, the word stays as it was typed.
+pub fn Model.restore(self, text: Str, threshold: Strength = default_threshold) -> Restored {
+  var made = List<Decision>()
+  for sentence in tokens.sentences(text) {
+    for at, token in sentence {
+      if not token.is_word { continue }
+      known = @words.get(token.key) else continue
+      if decide_word(known, text, sentence, at, threshold) is some(decision) { made.push(decision) }
+    }
+  }
+
+  Restored { text: decisions.apply(text, made), decisions: made }
+}
+
+// Returns none if no clue matches, or if the word was typed in its only known spelling.
+fn decide_word(
+  known: KnownWord,
+  text: Str,
+  sentence: [Token],
+  at: Size,
+  threshold: Strength,
+) -> Decision? {
+  token = sentence[at]
+  typed = text[token.start..token.end]
+  found: List<Clue> = if known.is_ambiguous { clues.around_word(sentence, at) } else { [:usual] }
+  rule = try known.list.strongest(found, spelling => letters.agrees(typed, spelling))
+  if not known.is_ambiguous and rule.spelling == letters.spelling(typed) { return none }
+
+  decisions.decide(text, token.start, token.end, rule, threshold)
 }

@@ -31,3 +31,62 @@ test "context doesn't run from one sample into the next" {
     .rules("esta")
     .any(rule => rule.clue == :next_word("dos"))
 }
+
+fn explained(restored: Restored) -> List<Text> { restored.decisions.map(decision => "{decision}") }
+
+test "context settles an ambiguous word, and the clue is named" {
+  restored = spanish().restore("Hoy el nino esta en esta casa.")
+  expect restored.text == "Hoy el niño está en esta casa."
+  expect explained(restored) == [
+    `nino -> niño: the usual spelling, strength 0.917`,
+    `esta -> está: before "en", strength 0.955`,
+    `esta stays: before a word that ends in "a", strength 0.969`,
+  ]
+
+  expect restored.changes().map(change => (change.start, change.end)) == [(7, 11), (12, 16)]
+}
+
+test "a nearby ending settles a word whose neighbors are new" {
+  model = train(["Ana está cantando", "Luis está bailando", "esta casa", "esta mesa", "esta flor"])
+  restored = model.restore("Eva esta comiendo")
+  expect restored.text == "Eva está comiendo"
+  expect restored.changes().map(change => change.rule.clue) == [:next_ending("o")]
+}
+
+test "punctuation is a clue" {
+  model = train(["¿Qué quieres? ¿Qué pasa? Creo que no. Dice que viene. Sé que hay."])
+  expect model.restore("¿Que dices? Pienso que llueve.").text == "¿Qué dices? Pienso que llueve."
+}
+
+test "a word stays as typed below the threshold, and changes at it" {
+  model = train(["está", "está", "esta"])
+  strength = model.rules("esta")[0].strength
+  expect model.restore("esta", strength).text == "está"
+  expect model.restore("esta", 0.66).text == "esta"
+  expect explained(model.restore("esta"))
+    == ["esta stays: too weak a clue for está (the usual spelling, strength 0.656)"]
+}
+
+test "the threshold holds for a word with one spelling too" {
+  expect spanish().restore("nino", 0.95).text == "nino"
+  expect spanish().restore("el nino esta en casa", 1.0).changes().is_empty()
+}
+
+test "a typed accent is kept against the strongest clue, and the rest of its word is restored" {
+  expect spanish().restore("está casa").text == "está casa"
+  expect spanish().restore("la compan\u{303}ia").text == "la compan\u{303}ía"
+  expect spanish().restore("nìno").decisions.is_empty()
+}
+
+test "case, spacing, addresses and identifiers are left alone" {
+  restored = spanish().restore("  NINO,\r\n\tNino nino@camion.es nino_2 🙂")
+  expect restored.text == "  NIÑO,\r\n\tNiño nino@camion.es nino_2 🙂"
+}
+
+test "samples may have their accents decomposed" {
+  expect train(["de\u{301}ja\u{300}"]).restore("Deja").text == "Déjà"
+}
+
+test "with no samples, nothing changes" (text: Text) {
+  expect train([]).restore(text, 0.0) == Restored { text, decisions: [] }
+}

@@ -18,3 +18,5 @@
 - Each clue stands for the spelling that it was seen with most. On a tie, that's the one that sorts first by code point, so a bare letter comes before an accented one.
 - Of two equally strong clues, the one whose kind comes first in `Clue` decides, and of two endings, the shorter.
 - A known word whose typed accents agree with no matching clue stays as typed, and isn't reported.
+- Of two equally strong windows of letters, the narrower decides, and then the one that reaches less far back.
+- Letter clues are learned from each distinct spelling once, however often the samples use it.

@@ -5,7 +5,7 @@ pub module
 import ./clues
 import ./decisions
 import ./letters
-import ./ranking
+import ./ranking { DecisionList }
 import ./tokens { Token }
 import ./training { KnownWord }
 
@@ -22,12 +22,15 @@ pub const default_threshold: Strength = 0.75
 pub fn strip(text: Str) -> Text { letters.strip(text) }
 
 // What was learned about one language.
-pub type Model { words: Map<Text, KnownWord> }
+pub type Model { words: Map<Text, KnownWord>, letters: Map<Char, DecisionList> }
 
 // Learns from correctly written texts. Each may be anything from a sentence to a book.
 pub fn train(samples: [Text]) -> Model {
   spellings = training.find_spellings(samples)
-  Model { words: training.learn_words(samples, spellings) }
+  Model {
+    words: training.learn_words(samples, spellings),
+    letters: training.learn_letters(spellings),
+  }
 }
 
 // Returns the words that the samples spell in more than one way, in order and without accents.
@@ -51,14 +54,20 @@ pub fn Restored.changes(self) -> List<Decision> {
 }
 
 // Puts the accents back. The strongest clue that matches decides each word, and if it's below the
-// threshold, the word stays as it was typed.
+// threshold, the word stays as it was typed. A word that wasn't in the samples is decided in the
+// same way, a letter at a time.
 pub fn Model.restore(self, text: Str, threshold: Strength = default_threshold) -> Restored {
   var made = List<Decision>()
   for sentence in tokens.sentences(text) {
     for at, token in sentence {
       if not token.is_word { continue }
-      known = @words.get(token.key) else continue
-      if decide_word(known, text, sentence, at, threshold) is some(decision) { made.push(decision) }
+      if @words.get(token.key) is some(known) {
+        if decide_word(known, text, sentence, at, threshold) is some(decision) {
+          made.push(decision)
+        }
+      } else {
+        made.append(@decide_letters(text, token, threshold))
+      }
     }
   }
 
@@ -80,4 +89,24 @@ fn decide_word(
   if not known.is_ambiguous and rule.spelling == letters.spelling(typed) { return none }
 
   decisions.decide(text, token.start, token.end, rule, threshold)
+}
+
+// Returns a decision for each bare letter of an unseen word whose strongest clue is for an accent.
+fn Model.decide_letters(self, text: Str, token: Token, threshold: Strength) -> List<Decision> {
+  typed = letters.split(text[token.start..token.end])
+  key = typed.map(letter => tokens.key_of(letter).char_list()[0])
+  var made = List<Decision>(), end = token.start
+  for at, letter in typed {
+    start = end
+    end += letter.size
+    if letters.bare_char(letter) is none { continue }
+
+    list = @letters.get(key[at]) else continue
+    rule = list.strongest(clues.around_letter(key, at), _ => true) else continue
+    if rule.spelling != "{key[at]}" {
+      made.push(decisions.decide(text, start, end, rule, threshold))
+    }
+  }
+
+  made
 }

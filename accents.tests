@@ -90,3 +90,31 @@ test "samples may have their accents decomposed" {
 test "with no samples, nothing changes" (text: Text) {
   expect train([]).restore(text, 0.0) == Restored { text, decisions: [] }
 }
+
+test "an unseen word is restored from the letters around each of its own" {
+  restored = spanish().restore("Una Relacion, un perro")
+  expect restored.text == "Una Relación, un perro"
+  expect explained(restored) == [`o -> ó: in the letters "_n", strength 0.976`]
+  expect restored.decisions.map(decision => (decision.start, decision.end)) == [(10, 11)]
+}
+
+test "an unseen word stays as typed below the threshold" {
+  restored = spanish().restore("relacion", 0.98)
+  expect restored.text == "relacion"
+  expect restored.decisions.map(decision => decision.outcome) == [:too_weak]
+}
+
+test "an unseen word keeps its accents, and may gain others" {
+  expect spanish().restore("relaciòn relacio\u{300}n").decisions.is_empty()
+  expect spanish().restore("àccion").text == "àcción"
+}
+
+test "a known word never falls back on its letters" {
+  model = train(["canción nación estación guion"])
+  expect model.restore("guion accion", 0.0).text == "guion acción"
+}
+
+test "repeating a word doesn't add weight to its letters" {
+  model = train(["canción canción canción canción"])
+  expect model.restore("nacion").changes().map(change => change.rule.cases) == [1]
+}

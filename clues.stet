@@ -14,6 +14,8 @@ pub type Clue =
   | between(Text, Text)
   | previous_words(Text, Text)
   | next_words(Text, Text)
+  // What comes before and after one letter of an unseen word, where # is the edge of the word.
+  | letters(Text, Text)
 
 // Of two clues that are equally strong, the one with the lower precedence is ranked first. Two
 // that hold at the same place never have the same precedence.
@@ -27,6 +29,7 @@ pub fn Clue.precedence(self) -> (Int, Int) {
     :between(_, _) => (5, 0)
     :previous_words(_, _) => (6, 0)
     :next_words(_, _) => (7, 0)
+    :letters(before, after) => (8 + before.char_count() + after.char_count(), before.char_count())
   }
 }
 
@@ -41,11 +44,13 @@ pub Clue is Shown {
       :between(previous, next) => "between \"{previous}\" and \"{next}\""
       :previous_words(first, second) => "after \"{first} {second}\""
       :next_words(first, second) => "before \"{first} {second}\""
+      :letters(before, after) => "in the letters \"{before}_{after}\""
     }
   }
 }
 
 const longest_ending = 3
+const most_letters = 4
 
 // Returns every clue that holds for the word at this position.
 pub fn around_word(sentence: [Token], at: Size) -> List<Clue> {
@@ -81,4 +86,26 @@ fn endings_at(sentence: [Token], at: Int) -> List<Text> {
   }
 
   endings
+}
+
+// Returns every clue that holds for the letter at this position of a word's key.
+pub fn around_letter(key: [Char], at: Size) -> List<Clue> {
+  var found = List<Clue>()
+  for before_size in 0..=min(most_letters, at + 1) {
+    before = letters_between(key, at - before_size, at)
+    for after_size in 0..=min(most_letters - before_size, key.size - at) {
+      found.push(:letters(before, letters_between(key, at + 1, at + 1 + after_size)))
+    }
+  }
+
+  found
+}
+
+fn letters_between(key: [Char], start: Int, end: Int) -> Text {
+  var text = ""
+  for at in start..end {
+    text.push_char(if 0 <= at < key.size { key[at] } else { '#' })
+  }
+
+  text
 }

@@ -30,3 +30,17 @@ test "clues stop at the edges of the sentence, and only words have endings" {
     `before ". <end>"`,
   ]
 }
+
+test "a letter's clues are the windows of up to four letters around it, as far as the word's edges" {
+  expect around_letter("avion".char_list(), 3).map(clue => "{clue}")
+    == [
+      "_", "_n", "_n#", "i_", "i_n", "i_n#", "vi_", "vi_n", "vi_n#", "avi_", "avi_n", "#avi_",
+    ].map(window => "in the letters \"{window}\"")
+}
+
+test "no two clues that hold at one place have the same precedence" {
+  sentence = tokens.sentences("una canción esta sonando hoy").first() else panic("no sentence")
+  for found in [around_word(sentence, 2), around_letter("internacional".char_list(), 6)] {
+    expect Set.of(found.map(clue => clue.precedence())).size == found.size
+  }
+}

@@ -7,7 +7,8 @@ import ./ranking { Rule, Strength }
 // threshold, whatever it's for.
 pub type Outcome = changed | confirmed | too_weak
 
-// How one word was settled. `start` and `end` are its byte offsets in the input.
+// How one word was settled, or one letter of a word that wasn't in the samples. `start` and `end`
+// are its byte offsets in the input.
 pub data Decision {
   start: Size,
   end: Size,

@@ -64,7 +64,7 @@ pub fn split(word: Str) -> List<Str> {
 }
 
 // Returns the letter's one character, or none if it has an accent.
-fn bare_char(letter: Str) -> Char? {
+pub fn bare_char(letter: Str) -> Char? {
   var rest = letter
   c = try rest.next_char()
   if rest.is_empty() and base(c) == c and not is_accent(c) { c } else { none }

@@ -47,3 +47,29 @@ pub fn learn_words(samples: [Text], spellings: Spellings) -> Map<Text, KnownWord
     (key, KnownWord { is_ambiguous: spellings[key].size > 1, list: tally.ranked() })
   }))
 }
+
+// Returns a list for each bare letter that ever has an accent. A spelling counts once however often
+// it's used, because an unseen word is more like the rare words than the common ones.
+pub fn learn_letters(spellings: Spellings) -> Map<Char, DecisionList> {
+  var tallies = Map<Char, Tally>()
+  each_letter(spellings, (key, at, letter) => {
+    if letter != "{key[at]}" { _ = tallies.get_or_insert_by(key[at], () => Tally.new()) }
+  })
+
+  each_letter(spellings, (key, at, letter) => {
+    edit tally = tallies.get(key[at]) else return
+    for clue in clues.around_letter(key, at) { tally.add(clue, letter) }
+  })
+
+  Map.of_pairs(tallies.map((bare, tally) => (bare, tally.ranked())))
+}
+
+// Calls `visit` with a word's key, a position in it, and the letter that a spelling has there.
+fn each_letter(spellings: Spellings, visit: fn([Char], Size, Str)) {
+  for key, known in spellings {
+    chars = key.char_list()
+    for spelling in known {
+      for at, letter in letters.split(spelling) { visit(chars, at, letter) }
+    }
+  }
+}

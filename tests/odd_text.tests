@@ -1,0 +1,98 @@
+// Tries the package's rules on text that mixes scripts, cases and stray accents.
+
+import accents
+import unicode
+
+const pieces = [
+  "a",
+  "e",
+  "i",
+  "I",
+  "j",
+  "J",
+  "l",
+  "L",
+  "á",
+  "É",
+  "ệ",
+  "ł",
+  "ı",
+  "İ",
+  "ǰ",
+  "ᾳ",
+  "Σ",
+  "ß",
+  "ǅ",
+  "한",
+  "\u{301}",
+  "\u{323}",
+  "\u{344}",
+  "\u{5b0}",
+  "\u{958}",
+  "\u{212a}",
+  "\u{2126}",
+  " ",
+  " ",
+  ".",
+  "7",
+]
+
+fn text_of(picks: [u8]) -> Text { picks.map(pick => pieces[Int(pick) % pieces.size]).join("") }
+
+// Returns the accents on each character, as Unicode decomposes it.
+fn accents_by_letter(text: Str) -> List<Text> {
+  var found: List<Text> = [""]
+  for c in text.chars {
+    if c is not '\u{300}'..='\u{36f}' { found.push("") }
+    if accents.strip("{c}") != "{c}" { found[found.size - 1].add(unicode.nfd("{c}")) }
+  }
+
+  found
+}
+
+fn expect_rules(model: accents.Model, text: Str) {
+  restored = model.restore(text, 0.0)
+  expect accents.strip(restored.text) == accents.strip(text)
+
+  after = accents_by_letter(restored.text)
+  for at, typed in accents_by_letter(text) { expect typed.is_empty() or after[at] == typed }
+
+  var replayed = copy text
+  for change in reverse restored.changes() {
+    expect text[change.start..change.end] == change.typed and change.written != change.typed
+    replayed.replace_range(change.start, change.end, change.written)
+  }
+
+  expect replayed == restored.text
+}
+
+test "only bare letters change, and every change is reported" (sample: List<u8>, typed: List<u8>) {
+  written = text_of(sample)
+  model = accents.train([written])
+  for text in [
+    text_of(typed),
+    written,
+    accents.strip(written),
+    unicode.upper(accents.strip(written)),
+  ] {
+    expect_rules(model, text)
+  }
+}
+
+test "the same holds for any text at all" (sample: Text, typed: Text) {
+  expect_rules(accents.train([sample, "á é í ó ú ñ"]), typed)
+}
+
+test "a sample in any of these languages comes back as it was written" {
+  sample = each(
+    "Příliš žluťoučký kůň úpěl ďábelské ódy.",
+    "Zażółć gęślą jaźń, ŁÓDŹ.",
+    "Tiếng Việt rất đẹp.",
+    "L'été, où ça ? Noël à Nîmes.",
+    "Καλημέρα κόσμε.",
+    "Ọ\u{300}rọ\u{300} Yorùbá.",
+    "Yarın güneş ışığı.",
+  )
+
+  expect accents.train([sample]).restore(accents.strip(sample)).text == sample
+}

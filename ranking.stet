@@ -36,8 +36,19 @@ pub fn Tally.add(edit self, clue: Clue, spelling: Str) {
 // the spellings themselves, so that no decision depends on the order of the samples.
 pub fn Tally.ranked(self) -> DecisionList {
   var rules = @counts.map((clue, counts) => rule_for(clue, counts))
+  prove every i in 0..rules.size { rules[i].clue == @counts.key_at(i) }
+  prove rules.all_distinct(rule => rule.clue)
   rules.sort_by(rule => (-rule.strength, rule.clue.precedence()))
-  ranks = Map.of_pairs(List.filled_by(rules.size, rank => (rules[rank].clue, rank)))
+  prove rules.all_distinct(rule => rule.clue)
+
+  var ranks = Map<Clue, Int>()
+  for rank, rule in rules {
+    invariant every i in 0..rank { ranks.get(rules[i].clue) == i }
+    invariant every clue, i in ranks { 0 <= i < rank and rules[i].clue == clue }
+
+    ranks[rule.clue] = rank
+  }
+
   DecisionList { rules, ranks }
 }
 
@@ -56,11 +67,33 @@ fn rule_for(clue: Clue, counts: [Count]) -> Rule {
 
 // The rules for one choice, with the strongest first. `ranks` has each clue's position in `rules`.
 pub type DecisionList { pub readonly rules: List<Rule>, ranks: Map<Clue, Int> }
+  claim every i in 0..@rules.size {
+    every j in 0..i { @rules[j].strength >= @rules[i].strength }
+  }
+  claim every rank, rule in @rules { @ranks.get(rule.clue) == rank }
+  claim every clue, rank in @ranks { 0 <= rank < @rules.size and @rules[rank].clue == clue }
 
 // Returns the strongest rule whose clue is among those found and whose spelling is allowed.
 pub fn DecisionList.strongest(self, found: [Clue], allows: fn(Str) -> Bool) -> Rule? {
+  claim if result is some(chosen) {
+    @rules.has(chosen) and found.has(chosen.clue) and allows(chosen.spelling)
+  }
+
+  claim every rule in @rules {
+    if found.has(rule.clue) and allows(rule.spelling) {
+      result is some(chosen) and chosen.strength >= rule.strength
+    }
+  }
+
   var best = @rules.size
-  for clue in found {
+  for at, clue in found {
+    invariant 0 <= best <= @rules.size
+    invariant best == @rules.size
+      or (found.has(@rules[best].clue) and allows(@rules[best].spelling))
+    invariant every rank in 0..best {
+      not (found[..at].has(@rules[rank].clue) and allows(@rules[rank].spelling))
+    }
+
     if @ranks.get(clue) is some(rank) and rank < best and allows(@rules[rank].spelling) {
       best = rank
     }

@@ -2,6 +2,8 @@
 //
 // A letter here is one character together with the combining accents that follow it.
 
+part proofs/letters
+
 import unicode
 
 // Unicode has no character past this one that's a letter composed with an accent.
@@ -41,18 +43,27 @@ pub fn base(c: Char) -> Char {
 }
 
 pub fn strip(text: Str) -> Text {
-  var stripped = ""
-  for c in text.chars {
-    if not is_accent(c) { stripped.push_char(base(c)) }
+  claim utf8_chars(result) == stripped(utf8_chars(text))
+
+  var kept = List<Char>()
+  chars = text.char_list()
+  for at, c in chars {
+    invariant codes(kept) == stripped(codes(chars[..at]))
+
+    if not is_accent(c) { kept.push(base(c)) }
   }
 
-  stripped
+  Text.from_chars(kept)
 }
 
 // Splits a word into its letters.
 pub fn split(word: Str) -> List<Str> {
+  claim joined(result) == word.bytes
+
   var found = List<Str>(), start = 0
   for (at, c) in unicode.char_indices(word) {
+    invariant 0 <= start <= word.size and joined(found) == word.bytes[..start]
+
     if at > 0 and not is_accent(c) {
       found.push(word[start..at])
       start = at
@@ -65,6 +76,8 @@ pub fn split(word: Str) -> List<Str> {
 
 // Returns the letter's one character, or none if it has an accent.
 pub fn bare_char(letter: Str) -> Char? {
+  claim if result is some(c) { utf8_chars(letter) == [Int(c)] and is_bare(Int(c)) }
+
   var rest = letter
   c = try rest.next_char()
   if rest.is_empty() and base(c) == c and not is_accent(c) { c } else { none }
@@ -102,26 +115,89 @@ pub fn agrees(typed: Str, wanted: Str) -> Bool {
 // Gives each bare letter of the typed word the accents that it has in the wanted spelling. The
 // word's case, and the letters that already have accents, stay as they are.
 pub fn add_accents(typed: Str, wanted: Str) -> Text {
+  claim only_gains_accents(typed, result)
+
+  typed_letters = split(typed)
   wanted_letters = split(wanted)
   var written = ""
-  for at, letter in split(typed) {
-    if bare_char(letter) is some(c) and wanted_letters.get(at) is some(model) {
-      written.add(Text.from_chars(accented_like(c, model)))
-    } else {
-      written.add(letter)
-    }
+  for at, letter in typed_letters {
+    invariant is_utf8(joined(typed_letters[..at]))
+    invariant only_gains_accents(joined(typed_letters[..at]), written)
+
+    new_letter = accented_like(letter, wanted_letters.get(at) else letter)
+    proof gains_in_turn(joined(typed_letters[..at]), written, letter, new_letter)
+    prove joined(typed_letters[..at + 1]) == joined(typed_letters[..at]) + letter.bytes
+    proof utf8_join(joined(typed_letters[..at]), letter)
+    written.add(new_letter)
   }
 
   written
 }
 
-// Returns the character `bare` with the accents of `model`, which is a letter in lower case.
-fn accented_like(bare: Char, model: Str) -> List<Char> {
+// If the letter is bare, gives it the accents of `model`, which is a letter in lower case.
+fn accented_like(letter: Str, model: Str) -> Text {
+  claim only_gains_accents(letter, result)
+
+  proof gains_nothing(utf8_chars(letter))
+  bare = bare_char(letter) else return letter
   chars = model.char_list()
-  first = chars.first() else return [bare]
+  first = chars.first() else return letter
   cased = if base(first) == bare { first } else { unicode.upper_char(first) }
-  if base(cased) == bare and not is_accent(cased) { return [cased] + chars[1..].filter(is_accent) }
+  if base(cased) == bare and not is_accent(cased) { return with_marks(cased, chars) }
 
   // Some letters, such as ǰ, have no composed capital.
-  [bare] + unicode.nfd(model).char_list().filter(is_accent)
+  with_marks(bare, unicode.nfd(model).char_list())
+}
+
+// Returns `first`, followed by the combining accents among `others`.
+fn with_marks(first: Char, others: [Char]) -> Text {
+  claim every typed: Int {
+    if gains([typed], [Int(first)]) { gains([typed], utf8_chars(result)) }
+  }
+
+  var chars: List<Char> = [first]
+  for c in others {
+    invariant every typed: Int {
+      if gains([typed], [Int(first)]) { gains([typed], codes(chars)) }
+    }
+
+    if is_accent(c) { chars.push(c) }
+  }
+
+  Text.from_chars(chars)
+}
+
+// The claims above are written in terms of these definitions, in which a character is its code.
+
+spec fn codes(chars: [Char]) -> [Int] { chars.map(c => Int(u32(c))) }
+
+spec fn joined(parts: [Str]) -> [u8] { parts.flat_map(part => part.bytes) }
+
+spec fn is_accent_code(code: Int) -> Bool { 0x300 <= code <= 0x36f }
+
+spec fn base_code(code: Int) -> Int {
+  if 0 <= code <= last_accented { Int(bases[code]) } else { code }
+}
+
+spec fn is_bare(code: Int) -> Bool { base_code(code) == code and not is_accent_code(code) }
+
+pub spec fn stripped(text: [Int]) -> [Int] {
+  last = text.last() else return []
+  stripped(text[..text.size - 1]) + if is_accent_code(last) { [] } else { [base_code(last)] }
+}
+
+// Whether `written` is `typed`, apart from bare letters that were swapped for accented forms of
+// themselves, and combining accents that were put in. So no accent is dropped or replaced.
+pub spec fn only_gains_accents(typed: [u8], written: [u8]) -> Bool {
+  gains(utf8_chars(typed), utf8_chars(written))
+}
+
+spec fn gains(typed: [Int], written: [Int]) -> Bool {
+  last = written.last() else return typed.size == 0
+  before = written[..written.size - 1]
+  if is_accent_code(last) and gains(typed, before) { return true }
+
+  original = typed.last() else return false
+  is_swapped = is_bare(original) and base_code(last) == original and not is_accent_code(last)
+  (last == original or is_swapped) and gains(typed[..typed.size - 1], before)
 }

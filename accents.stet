@@ -57,9 +57,18 @@ pub fn Restored.changes(self) -> List<Decision> {
 // threshold, the word stays as it was typed. A word that wasn't in the samples is decided in the
 // same way, a letter at a time.
 pub fn Model.restore(self, text: Str, threshold: Strength = default_threshold) -> Restored {
+  claim strip(result.text) == strip(text)
+  claim letters.only_gains_accents(text, result.text)
+  claim result.text.bytes == decisions.rewritten(text, result.decisions)
+  claim are_sound(result.decisions, text, threshold)
+
   var made = List<Decision>()
   for sentence in tokens.sentences(text) {
+    invariant are_sound(made, text, threshold)
+
     for at, token in sentence {
+      invariant are_sound(made, text, threshold)
+
       if not token.is_word { continue }
       if @words.get(token.key) is some(known) {
         if decide_word(known, text, sentence, at, threshold) is some(decision) {
@@ -71,7 +80,13 @@ pub fn Model.restore(self, text: Str, threshold: Strength = default_threshold) -
     }
   }
 
-  Restored { text: decisions.apply(text, made), decisions: made }
+  restored = decisions.apply(text, made)
+  proof letters.strips_the_same(text, restored)
+  Restored { text: restored, decisions: made }
+}
+
+spec fn are_sound(made: [Decision], text: Str, threshold: Strength) -> Bool {
+  every decision in made { decision.is_about(text) and decision.obeys(threshold) }
 }
 
 // Returns none if no clue matches, or if the word was typed in its only known spelling.
@@ -82,6 +97,8 @@ fn decide_word(
   at: Size,
   threshold: Strength,
 ) -> Decision? {
+  claim if result is some(decision) { decision.is_about(text) and decision.obeys(threshold) }
+
   token = sentence[at]
   typed = text[token.start..token.end]
   found: List<Clue> = if known.is_ambiguous { clues.around_word(sentence, at) } else { [:usual] }
@@ -93,10 +110,14 @@ fn decide_word(
 
 // Returns a decision for each bare letter of an unseen word whose strongest clue is for an accent.
 fn Model.decide_letters(self, text: Str, token: Token, threshold: Strength) -> List<Decision> {
+  claim are_sound(result, text, threshold)
+
   typed = letters.split(text[token.start..token.end])
   key = typed.map(letter => tokens.key_of(letter).char_list()[0])
   var made = List<Decision>(), end = token.start
   for at, letter in typed {
+    invariant are_sound(made, text, threshold)
+
     start = end
     end += letter.size
     if letters.bare_char(letter) is none { continue }

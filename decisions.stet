@@ -30,7 +30,14 @@ pub Decision is Shown {
 }
 
 pub fn decide(text: Str, start: Size, end: Size, take rule: Rule, threshold: Strength) -> Decision {
+  claim result.start == start and result.end == end and identical(result.rule, old rule)
+  claim result.is_about(text) and result.obeys(threshold)
+  claim if result.outcome != :too_weak {
+    result.written == letters.add_accents(text[start..end], result.rule.spelling)
+  }
+
   typed = text[start..end]
+  proof letters.gains_nothing(utf8_chars(typed))
   if rule.strength < threshold {
     return Decision { start, end, typed, written: typed, rule, outcome: :too_weak }
   }
@@ -42,13 +49,67 @@ pub fn decide(text: Str, start: Size, end: Size, take rule: Rule, threshold: Str
 
 // The decisions have to be about this text, and in order.
 pub fn apply(text: Str, decisions: [Decision]) -> Text {
+  proved require every decision in decisions { decision.is_about(text) }
+  claim result.bytes == rewritten(text, decisions)
+  claim letters.only_gains_accents(text, result)
+
   var restored = "", done = 0
-  for decision in decisions {
-    restored.add(text[done..decision.start])
+  for at, decision in decisions {
+    invariant 0 <= done <= text.size and text.is_boundary(done)
+    invariant done == end_of(decisions[..at])
+      and restored.bytes == written_so_far(text, decisions[..at])
+    invariant letters.only_gains_accents(text[..done], restored)
+
+    gap = text[done..decision.start]
+    proof letters.gains_nothing(utf8_chars(gap))
+    proof letters.gains_in_turn(text[..done], restored, gap, gap)
+    prove text.bytes[..done] + gap.bytes == text.bytes[..decision.start]
+    restored.add(gap)
+
+    proof letters.gains_in_turn(text[..decision.start], restored, decision.typed, decision.written)
+    prove text.bytes[..decision.start] + decision.typed.bytes == text.bytes[..decision.end]
     restored.add(decision.written)
     done = decision.end
   }
 
-  restored.add(text[done..])
+  rest = text[done..]
+  proof letters.gains_nothing(utf8_chars(rest))
+  proof letters.gains_in_turn(text[..done], restored, rest, rest)
+  prove text.bytes[..done] + rest.bytes == text.bytes
+  restored.add(rest)
   restored
+}
+
+// Whether the decision quotes its part of the text, and does no more than add accents to it.
+pub spec fn Decision.is_about(self, text: Str) -> Bool {
+  @start <= @end <= text.size
+    and text.is_boundary(@start)
+    and text.is_boundary(@end)
+    and @typed.bytes == text.bytes[@start..@end]
+    and letters.only_gains_accents(@typed, @written)
+}
+
+// Whether the decision respects the threshold, and its outcome tells the truth.
+pub spec fn Decision.obeys(self, threshold: Strength) -> Bool {
+  (@outcome == :too_weak) == (@rule.strength < threshold)
+    and (@outcome == :changed) == (@written != @typed)
+}
+
+// The text with each decision's part replaced by what it wrote, and the rest left alone.
+pub spec fn rewritten(text: [u8], decisions: [Decision]) -> [u8] {
+  written_so_far(text, decisions) + between(text, end_of(decisions), text.size)
+}
+
+spec fn written_so_far(text: [u8], decisions: [Decision]) -> [u8] {
+  last = decisions.last() else return []
+  earlier = decisions[..decisions.size - 1]
+  written_so_far(text, earlier) + between(text, end_of(earlier), last.start) + last.written.bytes
+}
+
+spec fn end_of(decisions: [Decision]) -> Int {
+  if decisions.last() is some(last) { last.end } else { 0 }
+}
+
+spec fn between(text: [u8], start: Int, end: Int) -> [u8] {
+  if 0 <= start <= end <= text.size { text[start..end] } else { [] }
 }

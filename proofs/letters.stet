@@ -40,7 +40,7 @@ pub proof fn gains_in_turn(typed: [u8], written: [u8], more_typed: [u8], more_wr
   )
 }
 
-pub proof fn gains_strip_away(typed: [Int], written: [Int]) {
+proof fn gains_strip_away(typed: [Int], written: [Int]) {
   require gains(typed, written)
   claim stripped(typed) == stripped(written)
 
@@ -52,4 +52,13 @@ pub proof fn gains_strip_away(typed: [Int], written: [Int]) {
       gains_strip_away(typed[..typed.size - 1], before)
     }
   }
+}
+
+pub proof fn strips_the_same(typed: Str, written: Str) {
+  require only_gains_accents(typed, written)
+  claim strip(written) == strip(typed)
+
+  gains_strip_away(utf8_chars(typed), utf8_chars(written))
+  unicode.utf8_round_trips_text(strip(typed))
+  unicode.utf8_round_trips_text(strip(written))
 }

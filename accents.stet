@@ -97,7 +97,21 @@ fn decide_word(
   at: Size,
   threshold: Strength,
 ) -> Decision? {
+  spec word = text[sentence[at].start..sentence[at].end]
+  spec holding = clues.around_word(sentence, at)
+
   claim if result is some(decision) { decision.is_about(text) and decision.obeys(threshold) }
+  claim if known.is_ambiguous and result is some(decision) {
+    known.list.rules.has(decision.rule)
+      and holding.has(decision.rule.clue)
+      and letters.agrees(word, decision.rule.spelling)
+  }
+
+  claim every rule in known.list.rules {
+    if known.is_ambiguous and holding.has(rule.clue) and letters.agrees(word, rule.spelling) {
+      result is some(decision) and decision.rule.strength >= rule.strength
+    }
+  }
 
   token = sentence[at]
   typed = text[token.start..token.end]

@@ -45,6 +45,9 @@ pub fn base(c: Char) -> Char {
 pub fn strip(text: Str) -> Text {
   claim utf8_chars(result) == stripped(utf8_chars(text))
 
+  // Otherwise, comparing stripped texts could hide a lost word or a changed digit.
+  claim if utf8_chars(text).all(code => code < 128) { result == text }
+
   var kept = List<Char>()
   chars = text.char_list()
   for at, c in chars {
@@ -53,7 +56,11 @@ pub fn strip(text: Str) -> Text {
     if not is_accent(c) { kept.push(base(c)) }
   }
 
-  Text.from_chars(kept)
+  proof ascii_has_no_accents(utf8_chars(text))
+  proof unicode.utf8_round_trips_text(text)
+  plain = Text.from_chars(kept)
+  proof unicode.utf8_round_trips_text(plain)
+  plain
 }
 
 // Splits a word into its letters.

@@ -62,3 +62,9 @@ pub proof fn strips_the_same(typed: Str, written: Str) {
   unicode.utf8_round_trips_text(strip(typed))
   unicode.utf8_round_trips_text(strip(written))
 }
+
+proof fn ascii_has_no_accents(text: [Int]) {
+  claim if text.all(code => code < 128) { stripped(text) == text }
+
+  if text.size > 0 { ascii_has_no_accents(text[..text.size - 1]) }
+}

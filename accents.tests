@@ -118,3 +118,8 @@ test "repeating a word doesn't add weight to its letters" {
   model = train(["canción canción canción canción"])
   expect model.restore("nacion").changes().map(change => change.rule.cases) == [1]
 }
+
+test "a clue learned beside a typographic apostrophe matches a typed one" {
+  model = train(["jusqu’à demain", "jusqu’à lundi", "il a faim", "elle a soif", "on a froid"])
+  expect model.restore("jusqu'a mardi").text == "jusqu'à mardi"
+}

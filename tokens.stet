@@ -44,13 +44,22 @@ fn Sentences.next_token(edit self) -> Token? {
   after_first = start + first.utf8_size()
   @at = if starts_name(first) { run_end(@text, after_first, continues_name) } else { after_first }
   typed = @text[start..@at]
-  key = if unicode.is_digit(first) { copy number_key } else { key_of(typed) }
+  key = if unicode.is_digit(first) { copy number_key } else { key_of(plain_quote(typed)) }
   is_word = unicode.is_letter(first) and typed.chars.all(c => unicode.is_letter(c) or is_mark(c))
   Token { start, end: @at, key, is_word }
 }
 
 pub fn key_of(word: Str) -> Text {
   if word.bytes.is_ascii() { word.lower_ascii() } else { letters.strip(letters.spelling(word)) }
+}
+
+// Well-written samples have typographic quotes, which the typed text probably lacks.
+fn plain_quote(token: Str) -> Str {
+  match token {
+    "‘" | "’" => "'"
+    "“" | "”" | "„" | "«" | "»" => "\""
+    else => token
+  }
 }
 
 // Returns the offset of the first character from `start` on that isn't part of the run.

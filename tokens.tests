@@ -8,6 +8,7 @@ fn words(text: Str) -> Text {
 }
 
 test keys {
+  "«l’eau» “x”"              => `" l ' eau " " x "`
   ""                         => ""
   " \n\u{a0}"                => ""
   "¿Dónde ESTÁ? Aquí,\nsí. " => "¿ donde esta ? | aqui , si ."

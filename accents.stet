@@ -67,8 +67,6 @@ pub fn Model.restore(self, text: Str, threshold: Strength = default_threshold) -
     invariant are_sound(made, text, threshold)
 
     for at, token in sentence {
-      invariant are_sound(made, text, threshold)
-
       if not token.is_word { continue }
       if @words.get(token.key) is some(known) {
         if decide_word(known, text, sentence, at, threshold) is some(decision) {
@@ -130,8 +128,6 @@ fn Model.decide_letters(self, text: Str, token: Token, threshold: Strength) -> L
   key = typed.map(letter => tokens.key_of(letter).char_list()[0])
   var made = List<Decision>(), end = token.start
   for at, letter in typed {
-    invariant are_sound(made, text, threshold)
-
     start = end
     end += letter.size
     if letters.bare_char(letter) is none { continue }

@@ -55,27 +55,24 @@ pub fn apply(text: Str, decisions: [Decision]) -> Text {
 
   var restored = "", done = 0
   for at, decision in decisions {
-    invariant 0 <= done <= text.size and text.is_boundary(done)
     invariant done == end_of(decisions[..at])
       and restored.bytes == written_so_far(text, decisions[..at])
+
+    // Gaps gain nothing and decisions only gain accents, so the same goes for the two in turn.
     invariant letters.only_gains_accents(text[..done], restored)
 
     gap = text[done..decision.start]
     proof letters.gains_nothing(utf8_chars(gap))
     proof letters.gains_in_turn(text[..done], restored, gap, gap)
-    prove text.bytes[..done] + gap.bytes == text.bytes[..decision.start]
     restored.add(gap)
 
     proof letters.gains_in_turn(text[..decision.start], restored, decision.typed, decision.written)
-    prove text.bytes[..decision.start] + decision.typed.bytes == text.bytes[..decision.end]
     restored.add(decision.written)
     done = decision.end
   }
 
   rest = text[done..]
-  proof letters.gains_nothing(utf8_chars(rest))
   proof letters.gains_in_turn(text[..done], restored, rest, rest)
-  prove text.bytes[..done] + rest.bytes == text.bytes
   restored.add(rest)
   restored
 }

@@ -58,9 +58,7 @@ pub fn strip(text: Str) -> Text {
 
   proof ascii_has_no_accents(utf8_chars(text))
   proof unicode.utf8_round_trips_text(text)
-  plain = Text.from_chars(kept)
-  proof unicode.utf8_round_trips_text(plain)
-  plain
+  Text.from_chars(kept)
 }
 
 // Splits a word into its letters.
@@ -69,8 +67,6 @@ pub fn split(word: Str) -> List<Str> {
 
   var found = List<Str>(), start = 0
   for (at, c) in unicode.char_indices(word) {
-    invariant 0 <= start <= word.size and joined(found) == word.bytes[..start]
-
     if at > 0 and not is_accent(c) {
       found.push(word[start..at])
       start = at
@@ -128,12 +124,11 @@ pub fn add_accents(typed: Str, wanted: Str) -> Text {
   wanted_letters = split(wanted)
   var written = ""
   for at, letter in typed_letters {
-    invariant is_utf8(joined(typed_letters[..at]))
+    // Each letter only gains accents, so the part of the word that's done does too.
     invariant only_gains_accents(joined(typed_letters[..at]), written)
 
     new_letter = accented_like(letter, wanted_letters.get(at) else letter)
     proof gains_in_turn(joined(typed_letters[..at]), written, letter, new_letter)
-    prove joined(typed_letters[..at + 1]) == joined(typed_letters[..at]) + letter.bytes
     proof utf8_join(joined(typed_letters[..at]), letter)
     written.add(new_letter)
   }

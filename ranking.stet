@@ -36,6 +36,8 @@ pub fn Tally.add(edit self, clue: Clue, spelling: Str) {
 // the spellings themselves, so that no decision depends on the order of the samples.
 pub fn Tally.ranked(self) -> DecisionList {
   var rules = @counts.map((clue, counts) => rule_for(clue, counts))
+
+  // No clue has two rules, before the sort or after it, so each has one rank.
   prove every i in 0..rules.size { rules[i].clue == @counts.key_at(i) }
   prove rules.all_distinct(rule => rule.clue)
   rules.sort_by(rule => (-rule.strength, rule.clue.precedence()))
@@ -88,8 +90,6 @@ pub fn DecisionList.strongest(self, found: [Clue], allows: fn(Str) -> Bool) -> R
   var best = @rules.size
   for at, clue in found {
     invariant 0 <= best <= @rules.size
-    invariant best == @rules.size
-      or (found.has(@rules[best].clue) and allows(@rules[best].spelling))
     invariant every rank in 0..best {
       not (found[..at].has(@rules[rank].clue) and allows(@rules[rank].spelling))
     }

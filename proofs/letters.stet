@@ -14,13 +14,11 @@ proof fn gains_join(typed: [Int], written: [Int], more_typed: [Int], more_writte
 
   if more_written.last() is some(last) {
     before = more_written[..more_written.size - 1]
-    prove (written + more_written)[..written.size + before.size] == written + before
     if is_accent_code(last) and gains(more_typed, before) {
       gains_join(typed, written, more_typed, before)
     } else {
       rest = more_typed[..more_typed.size - 1]
       gains_join(typed, written, rest, before)
-      prove (typed + more_typed)[..typed.size + rest.size] == typed + rest
     }
   }
 }
@@ -30,8 +28,6 @@ pub proof fn gains_in_turn(typed: [u8], written: [u8], more_typed: [u8], more_wr
   require only_gains_accents(typed, written), only_gains_accents(more_typed, more_written)
   claim only_gains_accents(typed + more_typed, written + more_written)
 
-  utf8_chars_join(typed, more_typed)
-  utf8_chars_join(written, more_written)
   gains_join(
     utf8_chars(typed),
     utf8_chars(written),

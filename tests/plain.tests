@@ -1,7 +1,8 @@
 // Compares the package with a slow version that has no tables and shares no code with it. For each
-// word, that goes back through the samples and counts.
+// word, that goes back through the samples and counts. The two have to agree on the text, and on
+// every field of every decision.
 
-import accents
+import accents { Clue, Decision, Outcome, Restored, Rule, Strength }
 
 // There are few words, and most have a twin, so that generated samples often overlap and tie.
 table Word | text: Str {
@@ -26,35 +27,60 @@ fn bare(text: Str) -> Text {
   text.replace("á", "a").replace("é", "e").replace("ó", "o").replace("ñ", "n")
 }
 
-// A place in the samples, with what was written there and its value for each kind of clue. The
-// kinds are in the order in which they win ties.
-data Place { written: Text, clues: List<Text?> }
-data Choice { spelling: Text, strength: F64 }
+// A place in the samples, with what was written there and the clues that held.
+data Place { written: Text, clues: List<Clue> }
 
-fn word_clues(sentence: [Text], at: Int) -> List<Text?> {
-  padded = ["", ""].map(edge => copy edge) + sentence.map(word => bare(word)) + ["", ""]
+// The clues are in the order in which they win ties.
+fn word_clues(sentence: [Text], at: Int) -> List<Clue> {
+  var padded: List<Text> = ["<start>", "<start>"]
+  padded.append(sentence.map(word => bare(word)) + ["<end>", "<end>"])
   [far_left, left, _, right, far_right] = padded[at..at + 5] else panic("there are five words")
-  var clues: List<Text?> = ["", left, right]
-  for word in [left, right] {
-    for size in 1..=3 {
-      clues.push(if size < word.size { copy word.last_bytes(size) } else { none })
+
+  var clues: List<Clue> = [:usual, :previous_word(left), :next_word(right)]
+  for size in 1..min(4, left.size) { clues.push(:previous_ending(left.last_bytes(size))) }
+  for size in 1..min(4, right.size) { clues.push(:next_ending(right.last_bytes(size))) }
+  clues + [:between(left, right), :previous_words(far_left, left), :next_words(right, far_right)]
+}
+
+// These are in that order too.
+fn letter_clues(word: Str, at: Int) -> List<Clue> {
+  padded = "#{bare(word)}#"
+  var clues = List<Clue>()
+  for size in 0..=4 {
+    for back in 0..=size {
+      before = padded.slice(at + 1 - back, at + 1) else continue
+      after = padded.slice(at + 2, at + 2 + size - back) else continue
+      clues.push(:letters(before, after))
     }
   }
 
-  for pair in ["{left} {right}", "{far_left} {left}", "{right} {far_right}"] { clues.push(pair) }
   clues
 }
 
-fn letter_clues(word: Str, at: Int) -> List<Text?> {
-  padded = "#{bare(word)}#"
-  var clues = List<Text?>()
-  for size in 0..=4 {
-    for before in 0..=size {
-      clues.push(padded.slice(at + 1 - before, at + 2 + size - before).map(window => copy window))
+fn word_places(samples: [List<Text>], typed: Str) -> List<Place> {
+  var places = List<Place>()
+  for sample in samples {
+    for at, word in sample {
+      if bare(word) == bare(typed) {
+        places.push(Place { written: word, clues: word_clues(sample, at) })
+      }
     }
   }
 
-  clues
+  places
+}
+
+fn letter_places(samples: [List<Text>], letter: Str) -> List<Place> {
+  var places = List<Place>()
+  for word in Set.of(samples.flat_map(sample => sample)) {
+    for at, c in word.char_list() {
+      if bare("{c}") == letter {
+        places.push(Place { written: "{c}", clues: letter_clues(word, at) })
+      }
+    }
+  }
+
+  places
 }
 
 fn keeps_accents(typed: Str, spelling: Str) -> Bool {
@@ -66,88 +92,85 @@ fn keeps_accents(typed: Str, spelling: Str) -> Bool {
   true
 }
 
-fn strongest(places: [Place], clues: [Text?], typed: Str) -> Choice? {
-  var best: Choice? = none
-  for kind, clue in clues {
-    if clue is none { continue }
-    seen = places.filter(place => place.clues[kind] == clue).map(place => place.written).sorted()
+fn strongest(places: [Place], clues: [Clue], typed: Str) -> Rule? {
+  var best: Rule? = none
+  for clue in clues {
+    seen = places.filter(place => place.clues.has(clue)).map(place => place.written).sorted()
     spelling = seen.max_by(written => seen.count(other => other == written)) else continue
     hits = seen.count(written => written == spelling)
     strength = (F64(hits) + 0.1) / (F64(seen.size) + 0.2)
     if keeps_accents(typed, spelling) and strength > (best?.strength else 0.0) {
-      best = Choice { spelling, strength }
+      best = Rule { clue, spelling, strength, hits, cases: seen.size }
     }
   }
 
   best
 }
 
-// Returns what's written for `typed`, and adds the strength behind a change to `strengths`.
-fn settle(typed: Str, choice: Choice?, threshold: F64, edit strengths: List<F64>) -> Text {
-  chosen = choice else return typed
-  if chosen.strength < threshold or chosen.spelling == typed { return typed }
-  strengths.push(chosen.strength)
-  chosen.spelling
+// Writes what becomes of `typed`, which is at `start` in the input, and reports the rule if any.
+fn settle(edit restored: Restored, start: Size, typed: Str, deciding: Rule?, threshold: Strength) {
+  rule = deciding else return restored.text.add(typed)
+  is_weak = rule.strength < threshold
+  written = if is_weak { typed } else { rule.spelling[..] }
+  outcome: Outcome = if is_weak {
+    :too_weak
+  } else if written == typed {
+    :confirmed
+  } else {
+    :changed
+  }
+
+  restored.text.add(written)
+  restored.decisions.push(Decision {
+    start,
+    end: start + typed.size,
+    typed,
+    written,
+    rule,
+    outcome,
+  })
 }
 
 fn restore_word(
+  edit restored: Restored,
   samples: [List<Text>],
   sentence: [Text],
   at: Int,
-  threshold: F64,
-  edit strengths: List<F64>,
-) -> Text {
+  threshold: Strength,
+) {
   typed = sentence[at]
-  var places = List<Place>()
-  for sample in samples {
-    for i, word in sample {
-      if bare(word) == bare(typed) {
-        places.push(Place { written: word, clues: word_clues(sample, i) })
-      }
+  var start = sentence[..at].sum(word => word.size + 1)
+  places = word_places(samples, typed)
+  if places.any(place => place.written != places[0].written) {
+    rule = strongest(places, word_clues(sentence, at), typed)
+    settle(edit restored, start, typed, rule, threshold)
+  } else if not places.is_empty() {
+    rule = strongest(places, [:usual], typed)
+    settle(edit restored, start, typed, unless_for(typed, rule), threshold)
+  } else {
+    for i, c in typed.char_list() {
+      letter = "{c}"
+      rule = strongest(letter_places(samples, letter), letter_clues(typed, i), letter)
+      settle(edit restored, start, letter, unless_for(letter, rule), threshold)
+      start += letter.size
     }
   }
-
-  if not places.is_empty() {
-    return settle(
-      typed,
-      strongest(places, word_clues(sentence, at), typed),
-      threshold,
-      edit strengths,
-    )
-  }
-
-  var written = ""
-  for i, c in typed.char_list() {
-    choice = strongest(letter_places(samples, "{c}"), letter_clues(typed, i), "{c}")
-    written.add(settle("{c}", choice, threshold, edit strengths))
-  }
-
-  written
 }
 
-fn letter_places(samples: [List<Text>], letter: Str) -> List<Place> {
-  var places = List<Place>()
-  for word in Set.of(samples.flat_map(sample => sample)) {
-    for i, c in word.char_list() {
-      if bare("{c}") == letter {
-        places.push(Place { written: "{c}", clues: letter_clues(word, i) })
-      }
-    }
-  }
-
-  places
+// Only an ambiguous word is reported when its clue is for what was typed.
+fn unless_for(typed: Str, rule: Rule?) -> Rule? {
+  if rule?.spelling == typed { none } else { rule }
 }
 
-fn expect_agreement(samples: [List<Text>], sentence: [Text], threshold: accents.Strength) {
-  var words = List<Text>(), strengths = List<F64>()
+fn expect_agreement(samples: [List<Text>], sentence: [Text], threshold: Strength) {
+  var expected = Restored { text: "", decisions: [] }
   for at in 0..sentence.size {
-    words.push(restore_word(samples, sentence, at, threshold, edit strengths))
+    if at > 0 { expected.text.add(" ") }
+    restore_word(edit expected, samples, sentence, at, threshold)
   }
 
   model = accents.train(samples.map(sample => sample.join(" ")))
-  restored = model.restore(sentence.join(" "), threshold)
-  expect restored.text == words.join(" ")
-  expect restored.changes().map(change => F64(change.rule.strength)) == strengths
+  expect model.restore(sentence.join(" "), threshold) == expected
 }
 
 fn texts(sentence: [Word]) -> List<Text> { sentence.map(word => copy word.text) }

@@ -32,6 +32,29 @@ test "context doesn't run from one sample into the next" {
     .any(rule => rule.clue == :next_word("dos"))
 }
 
+fn clues_of(word: Str, sample: Str) -> List<Clue> {
+  train([copy sample]).rules(word).map(rule => rule.clue)
+}
+
+test "context stops at the end of a sentence" {
+  stop = each(".", "!", "?", "…")
+  gap = each(" ", "")
+  learned = clues_of("esta", "uno{stop}{gap}está{stop}{gap}dos esta")
+  expect learned.has(:previous_words("<start>", "<start>"))
+  expect learned.has(:next_words(stop, "<end>"))
+
+  model = train(["está", "y esta y", "o esta o"])
+  expect model.restore("y{stop}{gap}esta o", 0.0).decisions[0].rule.clue
+    == :previous_word("<start>")
+}
+
+test "context runs past other punctuation, and past line breaks" {
+  mark = each(",", ";", ":", "¿", "¡", "-", "(")
+  learned = clues_of("esta", "uno{mark}\n\nestá{mark}\r\ndos esta")
+  expect learned.has(:previous_words("uno", mark))
+  expect learned.has(:next_words(mark, "dos"))
+}
+
 fn explained(restored: Restored) -> List<Text> { restored.decisions.map(decision => "{decision}") }
 
 test "context settles an ambiguous word, and the clue is named" {

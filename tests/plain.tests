@@ -3,6 +3,7 @@
 // every field of every decision.
 
 import accents { Clue, Decision, Outcome, Restored, Rule, Strength }
+import random
 
 // There are few words, and most have a twin, so that generated samples often overlap and tie.
 table Word | text: Str {
@@ -17,6 +18,7 @@ table Word | text: Str {
   cantando | "cantando"
   y        | "y"
   comma    | ","
+  period   | "."
 }
 
 type Sentence = List<Word> where it.size <= 8
@@ -30,16 +32,31 @@ fn bare(text: Str) -> Text {
 // A place in the samples, with what was written there and the clues that held.
 data Place { written: Text, clues: List<Clue> }
 
-// The clues are in the order in which they win ties.
-fn word_clues(sentence: [Text], at: Int) -> List<Clue> {
-  var padded: List<Text> = ["<start>", "<start>"]
-  padded.append(sentence.map(word => bare(word)) + ["<end>", "<end>"])
-  [far_left, left, _, right, far_right] = padded[at..at + 5] else panic("there are five words")
+fn is_stop(word: Str) -> Bool { word is "." | "!" | "?" | "…" }
 
+// Returns the word at `other`, as it's seen from the one at `at`.
+fn neighbor(words: [Text], at: Int, other: Int) -> Text {
+  if other < 0 or (other < at and words[other..at].any(word => is_stop(word))) { return "<start>" }
+  if other >= words.size or (other > at and is_stop(words[other - 1])) { return "<end>" }
+  bare(words[other])
+}
+
+fn endings(word: Str) -> List<Text> {
+  if not word[0].is_letter() { return [] }
+  [1, 2, 3].filter(size => size < word.size).map(size => copy word.last_bytes(size))
+}
+
+// The clues are in the order in which they win ties.
+fn word_clues(words: [Text], at: Int) -> List<Clue> {
+  left = neighbor(words, at, at - 1)
+  right = neighbor(words, at, at + 1)
   var clues: List<Clue> = [:usual, :previous_word(left), :next_word(right)]
-  for size in 1..min(4, left.size) { clues.push(:previous_ending(left.last_bytes(size))) }
-  for size in 1..min(4, right.size) { clues.push(:next_ending(right.last_bytes(size))) }
-  clues + [:between(left, right), :previous_words(far_left, left), :next_words(right, far_right)]
+  for ending in endings(left) { clues.push(:previous_ending(ending)) }
+  for ending in endings(right) { clues.push(:next_ending(ending)) }
+  clues.push(:between(left, right))
+  clues.push(:previous_words(neighbor(words, at, at - 2), left))
+  clues.push(:next_words(right, neighbor(words, at, at + 2)))
+  clues
 }
 
 // These are in that order too.
@@ -134,15 +151,15 @@ fn settle(edit restored: Restored, start: Size, typed: Str, deciding: Rule?, thr
 fn restore_word(
   edit restored: Restored,
   samples: [List<Text>],
-  sentence: [Text],
+  words: [Text],
   at: Int,
   threshold: Strength,
 ) {
-  typed = sentence[at]
-  var start = sentence[..at].sum(word => word.size + 1)
+  typed = words[at]
+  var start = words[..at].sum(word => word.size + 1)
   places = word_places(samples, typed)
   if places.any(place => place.written != places[0].written) {
-    rule = strongest(places, word_clues(sentence, at), typed)
+    rule = strongest(places, word_clues(words, at), typed)
     settle(edit restored, start, typed, rule, threshold)
   } else if not places.is_empty() {
     rule = strongest(places, [:usual], typed)
@@ -162,15 +179,15 @@ fn unless_for(typed: Str, rule: Rule?) -> Rule? {
   if rule?.spelling == typed { none } else { rule }
 }
 
-fn expect_agreement(samples: [List<Text>], sentence: [Text], threshold: Strength) {
+fn expect_agreement(samples: [List<Text>], words: [Text], threshold: Strength) {
   var expected = Restored { text: "", decisions: [] }
-  for at in 0..sentence.size {
+  for at in 0..words.size {
     if at > 0 { expected.text.add(" ") }
-    restore_word(edit expected, samples, sentence, at, threshold)
+    restore_word(edit expected, samples, words, at, threshold)
   }
 
   model = accents.train(samples.map(sample => sample.join(" ")))
-  expect model.restore(sentence.join(" "), threshold) == expected
+  expect model.restore(words.join(" "), threshold) == expected
 }
 
 fn texts(sentence: [Word]) -> List<Text> { sentence.map(word => copy word.text) }
@@ -185,6 +202,31 @@ test "the package agrees with the plain version" (
     expect_agreement(samples.map(sample => texts(sample)), typed, threshold)
     expect_agreement(samples.map(sample => texts(sample)), typed.map(word => bare(word)), threshold)
   }
+}
+
+fn invented_word(edit rng: random.Rng, syllables: Size) -> Text {
+  choices = ["na", "ná", "ña", "te", "té", "so", "só", "n"]
+  List.filled_by(syllables, _ => choices[rng.below(choices.size)]).join("")
+}
+
+// Most words are short, and so ambiguous. The rest have up to 60 letters, and are seldom seen
+// twice.
+fn invented_text(edit rng: random.Rng, size: Size, marks: [Str]) -> List<Text> {
+  List.filled_by(size, _ => match rng.below(12) {
+    0 => invented_word(edit rng, 3 + rng.below(28))
+    1 | 2 => copy marks[rng.below(marks.size)]
+    else => invented_word(edit rng, 1 + rng.below(2))
+  })
+}
+
+test "they agree on long words, long sentences and many sentences" {
+  set_time_limit(120s)
+  var rng = random.new(each(0..3))
+  marks = each(",", ", ; : ¿ . ! ? …").words().list()
+  samples = List.filled_by(3, _ => invented_text(edit rng, 60, marks))
+  typed =
+    invented_text(edit rng, 300, marks).map(word => if rng.chance(0.8) { bare(word) } else { word })
+  expect_agreement(samples, typed, 0.93)
 }
 
 test "the order of the samples doesn't matter" (samples: Sentences, sentence: Sentence) {

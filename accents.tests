@@ -90,6 +90,19 @@ test "a word stays as typed below the threshold, and changes at it" {
     == ["esta stays: too weak a clue for está (the usual spelling, strength 0.656)"]
 }
 
+test "the threshold is 0.75 if it's left out" {
+  expect default_threshold == 0.75
+
+  // These two clues have strengths of 0.7495 and 0.7520.
+  expect train(["está. ".repeat(75), "esta. ".repeat(25)]).restore("esta").text == "esta"
+  expect train(["está. ".repeat(76), "esta. ".repeat(25)]).restore("esta").text == "está"
+}
+
+test "a threshold is a number from 0 to 1" {
+  for number in [0.0, 1.0] { expect Strength.of(number) == number }
+  for number in [-0.001, 1.001, 0.0 / 0.0] { expect Strength.of(number) is none }
+}
+
 test "the threshold holds for a word with one spelling too" {
   expect spanish().restore("nino", 0.95).text == "nino"
   expect spanish().restore("el nino esta en casa", 1.0).changes().is_empty()
@@ -125,6 +138,13 @@ test "an unseen word stays as typed below the threshold" {
   restored = spanish().restore("relacion", 0.98)
   expect restored.text == "relacion"
   expect restored.decisions.map(decision => decision.outcome) == [:too_weak]
+}
+
+test "each letter of an unseen word is held to the threshold by itself" {
+  expect explained(train(["ño ñu té"]).restore("nae", 0.95)) == [
+    `n -> ñ: in the letters "_", strength 0.955`,
+    `e stays: too weak a clue for é (in the letters "_", strength 0.917)`,
+  ]
 }
 
 test "an unseen word keeps its accents, and may gain others" {

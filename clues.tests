@@ -44,3 +44,21 @@ test "no two clues that hold at one place have the same precedence" {
     expect Set.of(found.map(clue => clue.precedence())).size == found.size
   }
 }
+
+test "ties go to the kind that comes first in Clue, and then to the shorter ending" {
+  sentence = tokens.sentences("una canción esta sonando hoy").first() else panic("no sentence")
+  expect around_word(sentence, 2).sorted_by(clue => clue.precedence()) == [
+    :usual,
+    :previous_word("cancion"),
+    :next_word("sonando"),
+    :previous_ending("n"),
+    :previous_ending("on"),
+    :previous_ending("ion"),
+    :next_ending("o"),
+    :next_ending("do"),
+    :next_ending("ndo"),
+    :between("cancion", "sonando"),
+    :previous_words("una", "cancion"),
+    :next_words("sonando", "hoy"),
+  ]
+}

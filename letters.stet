@@ -6,11 +6,18 @@ part proofs/letters
 
 import unicode
 
-// Unicode has no character past this one that's a letter composed with an accent.
-const last_accented = 0x212b
+// Past this character, the only letters that are composed with an accent are those in `far_base`.
+const last_listed = 0x212b
 
-// The character that's left when each code point up to `last_accented` loses its accents.
-const bases: List<Char> = List.filled_by(last_accented + 1, code => find_base(Char(u32(code))))
+// The character that's left when each code point up to `last_listed` loses its accents.
+const bases: List<Char> = List.filled_by(last_listed + 1, code => find_base(Char(u32(code))))
+
+// These two letters of the Todhri script would make `bases` eight times as long.
+table far_base(c: Char) -> Char {
+  '\u{105c9}' => '\u{105d2}'
+  '\u{105e4}' => '\u{105da}'
+  else        => c
+}
 
 // A limited keyboard loses these strokes like any accent, but Unicode doesn't decompose them.
 table without_stroke(c: Char) -> Char {
@@ -39,7 +46,7 @@ pub fn is_accent(c: Char) -> Bool { c is '\u{300}'..='\u{36f}' }
 
 // Returns the character without the accents that are composed with it.
 pub fn base(c: Char) -> Char {
-  if Int(c) <= last_accented { bases[Int(c)] } else { c }
+  if Int(c) <= last_listed { bases[Int(c)] } else { far_base(c) }
 }
 
 pub fn strip(text: Str) -> Text {
@@ -178,7 +185,8 @@ spec fn joined(parts: [Str]) -> [u8] { parts.flat_map(part => part.bytes) }
 spec fn is_accent_code(code: Int) -> Bool { 0x300 <= code <= 0x36f }
 
 spec fn base_code(code: Int) -> Int {
-  if 0 <= code <= last_accented { Int(bases[code]) } else { code }
+  if 0 <= code <= last_listed { return Int(bases[code]) }
+  if code == 0x105c9 { 0x105d2 } else if code == 0x105e4 { 0x105da } else { code }
 }
 
 spec fn is_bare(code: Int) -> Bool { base_code(code) == code and not is_accent_code(code) }

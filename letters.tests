@@ -22,6 +22,38 @@ test "a letter strips to the same thing whether it's composed or not" {
   }
 }
 
+// These are written out from NOTES.md, so that no test of them relies on the package's own table.
+const stroked = "łđøħŧıŁĐØĦŦ"
+const unstroked = "ldohtiLDOHT"
+
+test "a stroke is an accent, which is stripped, restored and kept" {
+  expect strip(stroked) == unstroked
+  expect add_accents(unstroked, spelling(stroked)) == stroked
+  expect add_accents(stroked, "ĺďóĥťíĺďóĥť") == stroked
+  for c in stroked.chars { expect not agrees("{c}", spelling(strip("{c}"))) }
+}
+
+fn plainly_stripped(c: Char) -> Text {
+  parts = (if unicode.is_letter(c) { unicode.nfd("{c}") } else { "{c}" }).char_list()
+  unmarked = parts.filter(part => not (0x300 <= Int(part) <= 0x36f))
+  kept: List<Char> = if unmarked == parts { [c] } else { unmarked }
+  Text.from_chars(kept.map(part => {
+    if stroked.char_list().find(part) is some(at) { Char(unstroked[at]) } else { part }
+  }))
+}
+
+test "every character of Unicode loses its accents and strokes, and nothing else" {
+  set_time_limit(120s)
+  for code in 0..=0x10_ffff {
+    c = Char.of(u32(code)) else continue
+    if unicode.category(c) is :unassigned | :private_use {
+      expect strip("{c}") == "{c}"
+    } else {
+      expect strip("{c}") == plainly_stripped(c)
+    }
+  }
+}
+
 expect split("n\u{303}u\u{323}\u{301}é") == ["n\u{303}", "u\u{323}\u{301}", "é"]
 expect split("").is_empty()
 

@@ -96,3 +96,14 @@ test "a sample in any of these languages comes back as it was written" {
 
   expect accents.train([sample]).restore(accents.strip(sample)).text == sample
 }
+
+test "letters with strokes come back from plain ASCII" {
+  (sample, typed) = each(
+    ("Đà Nẵng rất đẹp", "Da Nang rat dep"),
+    ("Ħamrun, il-ħobż", "Hamrun, il-hobz"),
+    ("Ruoŧŧa, RUOŦŦA", "Ruotta, RUOTTA"),
+    ("Øl og brød", "Ol og brod"),
+  )
+
+  expect accents.train([sample]).restore(typed).text == sample
+}

@@ -19,7 +19,7 @@ pub Sentences is Iterator {
   fn next(edit self) -> List<Token>? {
     var sentence = List<Token>()
     while @next_token() is some(token) {
-      is_last = token.key is "." | "!" | "?" | "…"
+      is_last = is_stop(token.key)
       sentence.push(token)
       if is_last { break }
     }
@@ -27,6 +27,8 @@ pub Sentences is Iterator {
     if sentence.is_empty() { none } else { sentence }
   }
 }
+
+fn is_stop(token: Str) -> Bool { token is "." | "!" | "?" | "…" }
 
 fn Sentences.next_token(edit self) -> Token? {
   start = run_end(@text, @at, c => c.is_space())
@@ -36,7 +38,7 @@ fn Sentences.next_token(edit self) -> Token? {
   if start >= @chunk_end {
     @chunk_end = run_end(@text, start, c => not c.is_space())
     if is_address(@text[start..@chunk_end]) {
-      @at = @chunk_end
+      @at = start + address_size(@text[start..@chunk_end])
       return Token { start, end: @at, key: address_key, is_word: false }
     }
   }
@@ -77,6 +79,14 @@ fn run_end(text: Str, start: Size, is_part: fn(Char) -> Bool) -> Size {
 fn is_address(chunk: Str) -> Bool {
   chunk.has('@') or chunk.contains("://") or chunk.contains("www.")
 }
+
+// An address fills its chunk, unless a sentence ends there, as in "(see www.example.com.)".
+fn address_size(chunk: Str) -> Size {
+  (address, _) = unicode.split_suffix_where(chunk, c => is_stop("{c}") or is_closer("{c}"))
+  run_end(chunk, address.size, c => not is_stop("{c}"))
+}
+
+fn is_closer(token: Str) -> Bool { plain_quote(token) is "\"" | "'" | ")" | "]" }
 
 // A name is a word, or something like mp3 or max_size that has to be kept whole and left alone.
 fn starts_name(c: Char) -> Bool { unicode.is_letter(c) or unicode.is_digit(c) or c == '_' }

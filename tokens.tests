@@ -16,6 +16,16 @@ test keys {
   "Ve a www.camion.es ya"    => "ve a <address> ya"
 }
 
+test "an address doesn't hide the end of its sentence" {
+  stop = each(".", "!", "?", "…")
+  expect keys("a ana@x.es{stop} Esta") == "a <address> {stop} | esta"
+  expect keys("(www.x.es/a/){stop}» Esta") == "<address> {stop} | \" esta"
+  expect keys("x@{stop}{stop}") == "<address> {stop} | {stop}"
+  expect keys("{stop}@ y") == "<address> y"
+  expect keys("https://x.es/a{stop}b, y") == "<address> y"
+  expect keys("https://x.es/{stop}/ y") == "<address> y"
+}
+
 test words {
   "¡Sí, señor!"                               => "Sí señor"
   "peut-e\u{302}tre"                          => "peut e\u{302}tre"

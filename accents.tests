@@ -119,6 +119,11 @@ test "case, spacing, addresses and identifiers are left alone" {
   expect restored.text == "  NIÑO,\r\n\tNiño nino@camion.es nino_2 🙂"
 }
 
+test "an address is left alone whatever its case" {
+  address = each("www.camion.es", "Www.camion.es", "WWW.CAMION.ES", "HTTP://CAMION.ES")
+  expect spanish().restore("{address} camion").text == "{address} camión"
+}
+
 test "samples may have their accents decomposed" {
   expect train(["de\u{301}ja\u{300}"]).restore("Deja").text == "Déjà"
 }

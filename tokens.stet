@@ -77,7 +77,9 @@ fn run_end(text: Str, start: Size, is_part: fn(Char) -> Bool) -> Size {
 
 // An accent would break a web or e-mail address.
 fn is_address(chunk: Str) -> Bool {
-  chunk.has('@') or chunk.contains("://") or chunk.contains("www.")
+  chunk.has('@')
+    or chunk.contains("://")
+    or (chunk.has('.') and chunk.lower_ascii().contains("www."))
 }
 
 // An address fills its chunk, unless a sentence ends there, as in "(see www.example.com.)".

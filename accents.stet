@@ -125,7 +125,7 @@ fn Model.decide_letters(self, text: Str, token: Token, threshold: Strength) -> L
   claim are_sound(result, text, threshold)
 
   typed = letters.split(text[token.start..token.end])
-  key = typed.map(letter => tokens.key_of(letter).char_list()[0])
+  key = token.key.char_list()
   var made = List<Decision>(), end = token.start
   for at, letter in typed {
     start = end

@@ -124,6 +124,15 @@ test "an address is left alone whatever its case" {
   expect spanish().restore("{address} camion").text == "{address} camión"
 }
 
+test "a Greek word that ends in sigma is the same word in capitals" {
+  model = train(["ο κόσμος", "ουρανός καιρός"])
+  expect model.rules("ΚΟΣΜΟΣ") == model.rules("κοσμος")
+  expect model.restore("ΚΟΣΜΟΣ").text == "ΚΌΣΜΟΣ"
+  expect train(["ΚΌΣΜΟΣ"]).rules("κοσμος").map(rule => rule.spelling) == ["κόσμος"]
+  expect train(["καιρός ο"]).restore("ΛΑΟΣ").changes().map(change => change.rule.clue)
+    == [:letters("", "ς")]
+}
+
 test "samples may have their accents decomposed" {
   expect train(["de\u{301}ja\u{300}"]).restore("Deja").text == "Déjà"
 }

@@ -97,17 +97,28 @@ pub fn bare_char(letter: Str) -> Char? {
 pub fn spelling(word: Str) -> Text {
   if word.bytes.is_ascii() { return word.lower_ascii() }
 
+  parts = split(word)
   var spelled = ""
-  for letter in split(word) {
+  for at, letter in parts {
     if bare_char(letter) is some(c) {
-      spelled.push_char(unicode.lower_char(c))
+      is_final_sigma = c == 'Σ' and 0 < at and at == parts.size - 1
+      spelled.push_char(if is_final_sigma { 'ς' } else { unicode.lower_char(c) })
     } else {
-      // It's composed twice, since İ and ǰ each have a composed form in only one case.
-      spelled.add(unicode.nfc(unicode.lower_simple(unicode.nfc(letter))))
+      spelled.add(composed_lower(letter))
     }
   }
 
   spelled
+}
+
+fn composed_lower(letter: Str) -> Text {
+  // It's composed twice, since İ and ǰ each have a composed form in only one case.
+  composed = unicode.nfc(unicode.lower_simple(unicode.nfc(letter)))
+
+  // Composing takes a few characters apart, such as U+0958, and one letter has to stay one.
+  var marks = composed[..]
+  _ = marks.next_char()
+  if marks.chars.all(c => is_accent(c)) { composed } else { unicode.lower_simple(letter) }
 }
 
 // Whether a spelling of the typed word has each of the accented letters that were typed.

@@ -45,3 +45,14 @@ test "tokens are in order, and leave out only spaces" (text: Text) {
 
   expect text[done..].chars.all(c => c.is_space())
 }
+
+test "a word's key has one character for each of its letters, whatever accents they have" {
+  set_time_limit(120s)
+  for code in 0..=0x10_ffff {
+    c = Char.of(u32(code)) else continue
+    if not continues_name(c) { continue }
+
+    word = "a{c}\u{301}b"
+    expect key_of(word).char_count() == letters.split(word).size
+  }
+}

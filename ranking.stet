@@ -67,10 +67,16 @@ fn rule_for(clue: Clue, counts: [Count]) -> Rule {
   }
 }
 
+// Whether this rule is the stronger, or is as strong and doesn't lose the tie.
+pub spec fn Rule.outranks(self, other: Rule) -> Bool {
+  @strength > other.strength
+    or (@strength == other.strength and @clue.precedence() <= other.clue.precedence())
+}
+
 // The rules for one choice, with the strongest first. `ranks` has each clue's position in `rules`.
 pub type DecisionList { pub readonly rules: List<Rule>, ranks: Map<Clue, Int> }
   claim every i in 0..@rules.size {
-    every j in 0..i { @rules[j].strength >= @rules[i].strength }
+    every j in 0..i { @rules[j].outranks(@rules[i]) }
   }
   claim every rank, rule in @rules { @ranks.get(rule.clue) == rank }
   claim every clue, rank in @ranks { 0 <= rank < @rules.size and @rules[rank].clue == clue }
@@ -83,7 +89,7 @@ pub fn DecisionList.strongest(self, found: [Clue], allows: fn(Str) -> Bool) -> R
 
   claim every rule in @rules {
     if found.has(rule.clue) and allows(rule.spelling) {
-      result is some(chosen) and chosen.strength >= rule.strength
+      result is some(chosen) and chosen.outranks(rule)
     }
   }
 

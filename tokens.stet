@@ -17,8 +17,17 @@ pub fn sentences(text: Str) -> Sentences { Sentences { text } }
 
 pub Sentences is Iterator {
   fn next(edit self) -> List<Token>? {
+    claim if result is some(first) {
+      (old self).remaining() == [first] + @remaining()
+    } else {
+      (old self).remaining().size == 0
+    }
+
     var sentence = List<Token>()
     while @next_token() is some(token) {
+      invariant (old self).tokens() == sentence + @tokens()
+      invariant every earlier in sentence { not ends_sentence(earlier) }
+
       is_last = is_stop(token.key)
       sentence.push(token)
       if is_last { break }
@@ -31,19 +40,24 @@ pub Sentences is Iterator {
 fn is_stop(token: Str) -> Bool { token is "." | "!" | "?" | "…" }
 
 fn Sentences.next_token(edit self) -> Token? {
+  claim @text == old @text
+  claim if result is some(token) {
+    old @at <= token.start < token.end and token.end == @at and @at <= @text.size
+  }
+
   start = run_end(@text, @at, c => c.is_space())
   var rest = @text[start..]
   first = try rest.next_char()
+  after_first = start + first.utf8_size()
 
   if start >= @chunk_end {
     @chunk_end = run_end(@text, start, c => not c.is_space())
     if is_address(@text[start..@chunk_end]) {
-      @at = start + address_size(@text[start..@chunk_end])
+      @at = after_first + address_size(@text[after_first..@chunk_end])
       return Token { start, end: @at, key: address_key, is_word: false }
     }
   }
 
-  after_first = start + first.utf8_size()
   @at = if starts_name(first) { run_end(@text, after_first, continues_name) } else { after_first }
   typed = @text[start..@at]
   key = if unicode.is_digit(first) { copy number_key } else { key_of(plain_quote(typed)) }
@@ -66,8 +80,12 @@ fn plain_quote(token: Str) -> Str {
 
 // Returns the offset of the first character from `start` on that isn't part of the run.
 fn run_end(text: Str, start: Size, is_part: fn(Char) -> Bool) -> Size {
+  claim start <= result <= text.size
+
   var end = start
   for c in text[start..].chars {
+    invariant start <= end and end + _rest.size == text.size
+
     if not is_part(c) { break }
     end += c.utf8_size()
   }
@@ -97,4 +115,32 @@ fn continues_name(c: Char) -> Bool { starts_name(c) or is_mark(c) }
 
 fn is_mark(c: Char) -> Bool {
   c >= '\u{300}' and unicode.category(c) is :nonspacing_mark | :spacing_mark | :enclosing_mark
+}
+
+// The claims above are written in terms of these definitions.
+
+pub spec fn Sentences.remaining(self) -> [[Token]] { in_sentences(@tokens()) }
+
+spec fn Sentences.tokens(self) -> [Token] {
+  decreases @text.size - @at
+
+  (token, rest) = @stepped() else return []
+  [token] + rest.tokens()
+}
+
+// A claim can't call `next_token` itself, since that edits its argument.
+fn Sentences.stepped(self) -> (Token, Sentences)? {
+  var rest = copy self
+  token = try rest.next_token()
+  (token, rest)
+}
+
+spec fn ends_sentence(token: Token) -> Bool { token.key is "." | "!" | "?" | "…" }
+
+spec fn in_sentences(tokens: [Token]) -> [[Token]] {
+  decreases tokens.size
+
+  if tokens.size == 0 { return [] }
+  last = tokens.find_where(token => ends_sentence(token)) else return [tokens]
+  [tokens[..last + 1]] + in_sentences(tokens[last + 1..])
 }

@@ -45,6 +45,10 @@ fn Sentences.next_token(edit self) -> Token? {
     old @at <= token.start < token.end and token.end == @at and @at <= @text.size
   }
 
+  // Only spaces are passed over.
+  claim @text.slice(old @at, result?.start else @text.size) is some(gap)
+    and every c in gap.chars { c.is_space() }
+
   start = run_end(@text, @at, c => c.is_space())
   var rest = @text[start..]
   first = try rest.next_char()
@@ -80,13 +84,20 @@ fn plain_quote(token: Str) -> Str {
 
 // Returns the offset of the first character from `start` on that isn't part of the run.
 fn run_end(text: Str, start: Size, is_part: fn(Char) -> Bool) -> Size {
-  claim start <= result <= text.size
+  claim start <= result <= text.size and text.is_boundary(result)
+  claim every c in text[start..result].chars { is_part(c) }
 
   var end = start
   for c in text[start..].chars {
     invariant start <= end and end + _rest.size == text.size
+    invariant text.is_boundary(end) and _rest.bytes == text.bytes[end..]
+    invariant every passed in text[start..end].chars { is_part(passed) }
 
     if not is_part(c) { break }
+    spec next = end + c.utf8_size()
+    prove utf8_chars(text.bytes[end..next]) == [Int(c)]
+    prove text.bytes[start..next] == text.bytes[start..end] + text.bytes[end..next]
+    proof utf8_chars_join(text.bytes[start..end], text.bytes[end..next])
     end += c.utf8_size()
   }
 

@@ -2,6 +2,8 @@
 
 pub module
 
+part rulings
+
 import ./clues
 import ./decisions
 import ./letters
@@ -57,16 +59,25 @@ pub fn Restored.changes(self) -> List<Decision> {
 // threshold, the word stays as it was typed. A word that wasn't in the samples is decided in the
 // same way, a letter at a time.
 pub fn Model.restore(self, text: Str, threshold: Strength = default_threshold) -> Restored {
+  spec due = @rulings(text, tokens.sentences(text).remaining())
+
   claim strip(result.text) == strip(text)
   claim letters.only_gains_accents(text, result.text)
   claim result.text.bytes == decisions.rewritten(text, result.decisions)
   claim are_sound(result.decisions, text, threshold)
 
+  // No word or letter is skipped, and each is decided by the strongest clue that matches it.
+  claim identical(followed(result.decisions), due)
+
   var made = List<Decision>()
   for sentence in tokens.sentences(text) {
     invariant are_sound(made, text, threshold)
+    invariant identical(followed(made) + @rulings(text, _rest.remaining()), due)
 
+    spec earlier = followed(made)
     for at, token in sentence {
+      invariant identical(followed(made), earlier + @rulings_before(text, sentence, at))
+
       if not token.is_word { continue }
       if @words.get(token.key) is some(known) {
         if decide_word(known, text, sentence, at, threshold) is some(decision) {
@@ -99,6 +110,12 @@ fn decide_word(
   spec holding = clues.around_word(sentence, at)
 
   claim if result is some(decision) { decision.is_about(text) and decision.obeys(threshold) }
+  claim text.slice(sentence[at].start, sentence[at].end) is some(part)
+    and identical(result?.rule, word_rule(known, part, holding))
+  claim if result is some(decision) {
+    decision.start == sentence[at].start and decision.end == sentence[at].end
+  }
+
   claim if known.is_ambiguous and result is some(decision) {
     known.list.rules.has(decision.rule)
       and holding.has(decision.rule.clue)
@@ -123,11 +140,16 @@ fn decide_word(
 // Returns a decision for each bare letter of an unseen word whose strongest clue is for an accent.
 fn Model.decide_letters(self, text: Str, token: Token, threshold: Strength) -> List<Decision> {
   claim are_sound(result, text, threshold)
+  claim text.slice(token.start, token.end) is some(word)
+    and identical(followed(result), @letter_rulings(token, letters.split(word)))
 
   typed = letters.split(text[token.start..token.end])
   key = token.key.char_list()
   var made = List<Decision>(), end = token.start
   for at, letter in typed {
+    invariant end == token.start + typed[..at].sum(other => other.size)
+    invariant identical(followed(made), @letter_rulings(token, typed[..at]))
+
     start = end
     end += letter.size
     if letters.bare_char(letter) is none { continue }

@@ -22,6 +22,10 @@ pub type Tally { counts: Map<Clue, List<Count>> }
 
 pub fn Tally.new() -> Tally { Tally { counts: Map() } }
 
+pub spec fn Tally.has_no_context(self) -> Bool {
+  every clue, _ in @counts { clue == :usual }
+}
+
 // Records one place in the samples where the clue held and the spelling was used.
 pub fn Tally.add(edit self, clue: Clue, spelling: Str) {
   edit counts = @counts.get_or_insert(clue, [])
@@ -35,6 +39,10 @@ pub fn Tally.add(edit self, clue: Clue, spelling: Str) {
 // Each clue stands for the spelling that it was seen with most. Ties are broken by the clues and
 // the spellings themselves, so that no decision depends on the order of the samples.
 pub fn Tally.ranked(self) -> DecisionList {
+  claim if @has_no_context() {
+    every rule in result.rules { rule.clue == :usual }
+  }
+
   var rules = @counts.map((clue, counts) => rule_for(clue, counts))
 
   // No clue has two rules, before the sort or after it, so each has one rank.
@@ -83,6 +91,7 @@ pub type DecisionList { pub readonly rules: List<Rule>, ranks: Map<Clue, Int> }
 
 // Returns the strongest rule whose clue is among those found and whose spelling is allowed.
 pub fn DecisionList.strongest(self, found: [Clue], allows: fn(Str) -> Bool) -> Rule? {
+  claim identical(result, @first_match(found, allows))
   claim if result is some(chosen) {
     @rules.has(chosen) and found.has(chosen.clue) and allows(chosen.spelling)
   }
@@ -106,4 +115,15 @@ pub fn DecisionList.strongest(self, found: [Clue], allows: fn(Str) -> Bool) -> R
   }
 
   if best < @rules.size { @rules[best] } else { none }
+}
+
+// The rules are ranked, so the first that matches is the strongest.
+pub spec fn DecisionList.first_match(self, found: [Clue], allows: fn(Str) -> Bool) -> Rule? {
+  claim every rule in @rules {
+    if found.has(rule.clue) and allows(rule.spelling) {
+      result is some(first) and first.outranks(rule)
+    }
+  }
+
+  @rules.first_where(rule => found.has(rule.clue) and allows(rule.spelling))
 }

@@ -130,10 +130,15 @@ fn is_mark(c: Char) -> Bool {
 
 // The claims above are written in terms of these definitions.
 
-pub spec fn Sentences.remaining(self) -> [[Token]] { in_sentences(@tokens()) }
+pub spec fn Sentences.remaining(self) -> [[Token]] {
+  claim every sentence in result { sentence.size <= Size.max_items() }
+
+  in_sentences(@tokens())
+}
 
 spec fn Sentences.tokens(self) -> [Token] {
   decreases @text.size - @at
+  claim result.size <= max(0, @text.size - @at)
 
   (token, rest) = @stepped() else return []
   [token] + rest.tokens()
@@ -150,6 +155,7 @@ spec fn ends_sentence(token: Token) -> Bool { token.key is "." | "!" | "?" | "â€
 
 spec fn in_sentences(tokens: [Token]) -> [[Token]] {
   decreases tokens.size
+  claim every sentence in result { sentence.size <= tokens.size }
 
   if tokens.size == 0 { return [] }
   last = tokens.find_where(token => ends_sentence(token)) else return [tokens]

@@ -8,7 +8,9 @@ import ./tokens
 // The spellings that the samples have for each word, by the word's key.
 pub type Spellings = Map<Text, List<Text>>
 
-pub data KnownWord { is_ambiguous: Bool, list: DecisionList }
+pub type KnownWord { pub readonly is_ambiguous: Bool, pub readonly list: DecisionList }
+  // So a word that isn't ambiguous can be decided without looking around it.
+  claim @is_ambiguous or every rule in @list.rules { rule.clue == :usual }
 
 pub fn find_spellings(samples: [Text]) -> Spellings {
   var spellings = Map<Text, List<Text>>()
@@ -29,15 +31,19 @@ pub fn find_spellings(samples: [Text]) -> Spellings {
 pub fn learn_words(samples: [Text], spellings: Spellings) -> Map<Text, KnownWord> {
   var tallies = Map<Text, Tally>()
   for sample in samples {
+    invariant every key, counted in tallies {
+      spellings.get(key) is some(known) and (known.size > 1 or counted.has_no_context())
+    }
+
     for sentence in tokens.sentences(sample) {
       for at, token in sentence {
         if not token.is_word { continue }
         spelling = letters.spelling(sample[token.start..token.end])
         edit tally = tallies.get_or_insert_by(token.key, () => Tally.new())
-        if spellings[token.key].size == 1 {
-          tally.add(:usual, spelling)
-        } else {
+        if spellings[token.key].size > 1 {
           for clue in clues.around_word(sentence, at) { tally.add(clue, spelling) }
+        } else {
+          tally.add(:usual, spelling)
         }
       }
     }

@@ -1,0 +1,55 @@
+// Says which rule has to decide each part of a text. `Model.restore` is proved to follow this.
+
+part of accents
+
+// A word or a letter, by its byte offsets, and the rule that decides it.
+spec data Ruling { start: Int, end: Int, rule: Rule }
+
+spec fn followed(made: [Decision]) -> [Ruling] {
+  made.map(decision => Ruling { start: decision.start, end: decision.end, rule: decision.rule })
+}
+
+spec fn Model.rulings(self, text: Str, sentences: [[Token]]) -> [Ruling] {
+  // No sentence is too long, as `Sentences.remaining` claims, but a spec has to test that itself.
+  if sentences.size == 0 or sentences[0].size > Size.max_items() { return [] }
+  @rulings_before(text, sentences[0], sentences[0].size) + @rulings(text, sentences[1..])
+}
+
+spec fn Model.rulings_before(self, text: Str, sentence: [Token], end: Int) -> [Ruling] {
+  if end <= 0 { return [] }
+  @rulings_before(text, sentence, end - 1) + @token_rulings(text, sentence, end - 1)
+}
+
+spec fn Model.token_rulings(self, text: Str, sentence: [Token], at: Int) -> [Ruling] {
+  token = sentence.get(at) else return []
+  if not token.is_word { return [] }
+
+  typed = text.slice(token.start, token.end) else return []
+  known = @words.get(token.key) else return @letter_rulings(token, letters.split(typed))
+  rule = word_rule(known, typed, clues.around_word(sentence, at)) else return []
+  [Ruling { start: token.start, end: token.end, rule }]
+}
+
+spec fn word_rule(known: KnownWord, typed: Str, holding: [Clue]) -> Rule? {
+  rule = try known.list.first_match(holding, spelling => letters.agrees(typed, spelling))
+
+  // There's nothing to decide about a word that was typed in its only spelling.
+  if known.is_ambiguous or rule.spelling != letters.spelling(typed) { rule } else { none }
+}
+
+// `typed` is the first letters of the token, which is a word that wasn't in the samples.
+spec fn Model.letter_rulings(self, token: Token, typed: [Str]) -> [Ruling] {
+  letter = typed.last() else return []
+  before = typed[..typed.size - 1]
+  earlier = @letter_rulings(token, before)
+  if letters.bare_char(letter) is none { return earlier }
+
+  key = token.key.char_list()
+  bare = key.get(before.size) else return earlier
+  list = @letters.get(bare) else return earlier
+  rule = list.first_match(clues.around_letter(key, before.size), _ => true) else return earlier
+  if rule.spelling == "{bare}" { return earlier }
+
+  start = token.start + before.sum(other => other.size)
+  earlier + [Ruling { start, end: start + letter.size, rule }]
+}

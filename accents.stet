@@ -95,7 +95,9 @@ pub fn Model.restore(self, text: Str, threshold: Strength = default_threshold) -
 }
 
 spec fn are_sound(made: [Decision], text: Str, threshold: Strength) -> Bool {
-  every decision in made { decision.is_about(text) and decision.obeys(threshold) }
+  every decision in made {
+    decision.is_about(text) and decision.obeys(threshold) and decision.follows_rule()
+  }
 }
 
 // Returns none if no clue matches, or if the word was typed in its only known spelling.
@@ -109,7 +111,10 @@ fn decide_word(
   spec word = text[sentence[at].start..sentence[at].end]
   spec holding = clues.around_word(sentence, at)
 
-  claim if result is some(decision) { decision.is_about(text) and decision.obeys(threshold) }
+  claim if result is some(decision) {
+    decision.is_about(text) and decision.obeys(threshold) and decision.follows_rule()
+  }
+
   claim text.slice(sentence[at].start, sentence[at].end) is some(part)
     and identical(result?.rule, word_rule(known, part, holding))
   claim if result is some(decision) {

@@ -31,7 +31,7 @@ pub Decision is Shown {
 
 pub fn decide(text: Str, start: Size, end: Size, take rule: Rule, threshold: Strength) -> Decision {
   claim result.start == start and result.end == end and identical(result.rule, old rule)
-  claim result.is_about(text) and result.obeys(threshold)
+  claim result.is_about(text) and result.obeys(threshold) and result.follows_rule()
   claim if result.outcome != :too_weak {
     result.written == letters.add_accents(text[start..end], result.rule.spelling)
   }
@@ -90,6 +90,11 @@ pub spec fn Decision.is_about(self, text: Str) -> Bool {
 pub spec fn Decision.obeys(self, threshold: Strength) -> Bool {
   (@outcome == :too_weak) == (@rule.strength < threshold)
     and (@outcome == :changed) == (@written != @typed)
+}
+
+// Whether a clue that was strong enough had its own spelling's accents put on the word.
+pub spec fn Decision.follows_rule(self) -> Bool {
+  @outcome == :too_weak or @written == letters.add_accents(@typed, @rule.spelling)
 }
 
 // The text with each decision's part replaced by what it wrote, and the rest left alone.

@@ -107,3 +107,23 @@ test "letters with strokes come back from plain ASCII" {
 
   expect accents.train([sample]).restore(typed).text == sample
 }
+
+test "every accented letter is restored in known and unseen words, and gains nothing once typed" {
+  set_time_limit(120s)
+  for code in 0..=0x10_ffff {
+    c = Char.of(u32(code)) else continue
+    bare = accents.strip("{c}")
+    if not unicode.is_letter(c) or bare == "{c}" { continue }
+
+    // README.md says that a capital I never gets its dot.
+    wanted = if c == 'İ' { "I" } else { "{c}" }
+    restored = accents.train(["ß{c}ß"]).restore("ß{bare}ß ßß{bare}ß")
+    expect unicode.nfc(restored.text) == unicode.nfc("ß{wanted}ß ßß{wanted}ß")
+
+    rival = accents.train(["ß{bare}\u{35b}ß"])
+    for letter in ["{c}", unicode.nfd("{c}")] {
+      typed = "ß{letter}ß ßß{letter}ß"
+      expect rival.restore(typed, 0.0).text == typed
+    }
+  }
+}

@@ -1,0 +1,25 @@
+// Tries texts that are far longer than generated ones, to catch a limit on counts or positions.
+
+import accents
+
+const times = 70_000
+
+test "every word of a long text is counted and restored, in one sentence or in many" {
+  set_time_limit(120s)
+  sample = each("está ", "está. ", "está,").repeat(times)
+  model = accents.train([sample, "y esta y"])
+  expect model.rules("esta").first_where(rule => rule.clue == :usual) is some(usual)
+    and (usual.hits, usual.cases) == (times, times + 1)
+
+  restored = model.restore(accents.strip(sample))
+  expect restored.text == sample
+  expect restored.changes().size == times
+}
+
+test "every letter of a long word is learned from and restored" {
+  set_time_limit(120s)
+  word = "ña".repeat(times)
+  restored = accents.train([word]).restore(accents.strip("{word} {word}ña"))
+  expect restored.text == "{word} {word}ña"
+  expect restored.decisions.last()?.rule.cases == times
+}

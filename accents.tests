@@ -9,6 +9,7 @@ fn spanish() -> Model {
 test "a word is ambiguous if the samples spell it in two ways" {
   expect spanish().ambiguous_words() == ["esta"]
   expect train(["Él y el. SÍ, si\u{301}. Más o mas"]).ambiguous_words() == ["el", "mas"]
+  expect train(["tú tu, él el, sé se"]).ambiguous_words() == ["el", "se", "tu"]
   expect train([]).ambiguous_words().is_empty()
 }
 

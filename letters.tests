@@ -58,6 +58,8 @@ expect split("n\u{303}u\u{323}\u{301}é") == ["n\u{303}", "u\u{323}\u{301}", "é
 expect split("").is_empty()
 
 test spelling {
+  "Σ"               => "σ"
+  "ΣΕΙΣΜΌΣ"         => "σεισμός"
   "Esta"            => "esta"
   "ESTA\u{301}"     => "está"
   "ŁÓDŹ"            => "łódź"

@@ -8,6 +8,7 @@ fn words(text: Str) -> Text {
 }
 
 test keys {
+  "„a“ ‘b’"                  => `" a " ' b '`
   "«l’eau» “x”"              => `" l ' eau " " x "`
   ""                         => ""
   " \n\u{a0}"                => ""
@@ -20,6 +21,7 @@ test "an address doesn't hide the end of its sentence" {
   stop = each(".", "!", "?", "…")
   expect keys("a ana@x.es{stop} Esta") == "a <address> {stop} | esta"
   expect keys("(www.x.es/a/){stop}» Esta") == "<address> {stop} | \" esta"
+  expect keys("[('a@x.es{stop}')] y") == "<address> {stop} | ' ) ] y"
   expect keys("x@{stop}{stop}") == "<address> {stop} | {stop}"
   expect keys("{stop}@ y") == "<address> y"
   expect keys("https://x.es/a{stop}b, y") == "<address> y"
@@ -27,6 +29,7 @@ test "an address doesn't hide the end of its sentence" {
 }
 
 test words {
+  "हिंदी a\u{20dd}b"                           => "हिंदी a\u{20dd}b"
   "¡Sí, señor!"                               => "Sí señor"
   "peut-e\u{302}tre"                          => "peut e\u{302}tre"
   "mp3 max_size 2do \u{301} solo"             => "solo"

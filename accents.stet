@@ -47,8 +47,8 @@ pub fn Model.rules(self, word: Str) -> List<Rule> {
   known.list.rules
 }
 
-// `decisions` is in the order of the text. It has every change, and the ambiguous words that stayed
-// as they were typed.
+// `decisions` is in the order of the text. It has every change, each one that the threshold held
+// back, and the ambiguous words that stayed as they were typed.
 pub data Restored { text: Text, decisions: List<Decision> }
 
 pub fn Restored.changes(self) -> List<Decision> {

@@ -105,6 +105,10 @@ pub fn DecisionList.strongest(self, found: [Clue], allows: fn(Str) -> Bool) -> R
   var best = @rules.size
   for at, clue in found {
     invariant 0 <= best <= @rules.size
+    invariant if best < @rules.size {
+      found.has(@rules[best].clue) and allows(@rules[best].spelling)
+    }
+
     invariant every rank in 0..best {
       not (found[..at].has(@rules[rank].clue) and allows(@rules[rank].spelling))
     }
@@ -114,6 +118,9 @@ pub fn DecisionList.strongest(self, found: [Clue], allows: fn(Str) -> Bool) -> R
     }
   }
 
+  // So a search from the top of the list would have stopped at `best`.
+  prove best
+    == (@rules.find_where(rule => found.has(rule.clue) and allows(rule.spelling)) else @rules.size)
   if best < @rules.size { @rules[best] } else { none }
 }
 

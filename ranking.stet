@@ -45,10 +45,11 @@ pub fn Tally.ranked(self) -> DecisionList {
 
   var rules = @counts.map((clue, counts) => rule_for(clue, counts))
 
-  // No clue has two rules, before the sort or after it, so each has one rank.
+  // There's one rule for each clue that was counted.
   prove every i in 0..rules.size { rules[i].clue == @counts.key_at(i) }
-  prove rules.all_distinct(rule => rule.clue)
   rules.sort_by(rule => (-rule.strength, rule.clue.precedence()))
+
+  // So no clue has two rules after the sort, and each has one rank.
   prove rules.all_distinct(rule => rule.clue)
 
   var ranks = Map<Clue, Int>()

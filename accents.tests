@@ -91,6 +91,11 @@ test "a word stays as typed below the threshold, and changes at it" {
     == ["esta stays: too weak a clue for está (the usual spelling, strength 0.656)"]
 }
 
+test "a clue that's exactly as strong as the threshold isn't held back" {
+  // 96.1 / 99.2 is 0.96875.
+  expect train(["está. ".repeat(96), "esta. ".repeat(3)]).restore("esta", 0.96875).text == "está"
+}
+
 test "the threshold is 0.75 if it's left out" {
   expect default_threshold == 0.75
 

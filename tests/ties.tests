@@ -2,7 +2,6 @@
 
 import accents { Clue }
 
-// Each sample has the word once, so every clue that's in only one of them is equally strong.
 fn deciding_clue(accented: Str, bare: Str, typed: Str) -> Clue {
   changes = accents.train([copy accented, copy bare]).restore(typed).changes()
   expect changes == accents.train([copy bare, copy accented]).restore(typed).changes()
@@ -10,7 +9,8 @@ fn deciding_clue(accented: Str, bare: Str, typed: Str) -> Clue {
   changes[0].rule.clue
 }
 
-// In each row, the typed text shares one clue with the first sample and a rival with the second.
+// Each sample has the word once, so every clue that's in only one of them is equally strong. In
+// each row, the typed text shares one clue with the first sample and a rival with the second.
 test deciding_clue {
   "b está c", "d esta f", "b esta f"     => :previous_word("b")
   "b está c", "dg esta f", "hg esta c"   => :next_word("c")
@@ -34,4 +34,11 @@ test "a clue that was seen as often with two spellings is for the first by code 
 test "the narrower window of letters decides, and then the one that reaches less far back" {
   expect deciding_clue("bcád", "fgah", "bcak") == :letters("c", "")
   expect deciding_clue("bác", "daf", "dac") == :letters("", "c")
+}
+
+test "clues with different counts may be equally strong" {
+  // 34 out of 37 and 1 out of 1 both have a strength of exactly 11/12.
+  accented = "b está c. ".repeat(34) + "b esta c. ".repeat(3)
+  bare = "d esta f. " + "k esta m. ".repeat(30)
+  expect deciding_clue(accented, bare, "b esta f") == :previous_word("b")
 }

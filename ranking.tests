@@ -44,3 +44,38 @@ test "of two equally strong clues, the simpler decides" {
   list = ranked([(:between("y", "en"), "esta", 2), (:next_word("en"), "está", 2)])
   expect list.strongest([:between("y", "en"), :next_word("en")], _ => true)?.spelling == "está"
 }
+
+// A strength is (hits + 0.1) / (cases + 0.2). This is that fraction in whole numbers.
+data Fraction { above: Int, below: Int, strength: Strength }
+
+fn fractions() -> List<Fraction> {
+  var all = List<Fraction>()
+  for cases in 1..=300 {
+    for hits in 1..=cases {
+      strength = strength_of(hits, cases)
+      all.push(Fraction { above: 10 * hits + 1, below: 10 * cases + 2, strength })
+    }
+  }
+
+  all
+}
+
+test "strengths are in the order of their exact values, and equal just where those are" {
+  sorted = fractions().sorted_by(fraction => fraction.strength)
+  for at in 1..sorted.size {
+    (a, b) = (sorted[at - 1], sorted[at])
+    expect a.above * b.below <= b.above * a.below
+    expect (a.strength == b.strength) == (a.above * b.below == b.above * a.below)
+  }
+}
+
+test "a strength is below a threshold of five places just when its exact value is" {
+  for fraction in fractions() {
+    nearest = fraction.above * 100_000 / fraction.below
+    for digits in [nearest, nearest + 1] {
+      threshold = "{digits}e-5".to_float() else panic("that's a number")
+      is_below = fraction.above * 100_000 < digits * fraction.below
+      expect (fraction.strength < threshold) == is_below
+    }
+  }
+}

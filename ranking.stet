@@ -8,13 +8,10 @@ pub type Strength = F64 where 0.0 <= it <= 1.0
 // What the samples say about a clue. It held in `cases` places, and `hits` of those had `spelling`.
 pub data Rule { clue: Clue, spelling: Text, strength: Strength, hits: Int, cases: Int }
 
-// This is added to the counts for and against a clue, so that one that was right 20 times out of 20
-// is stronger than one that was right once.
-const smoothing = 0.1
-
-fn strength_of(hits: Int, cases: Int) -> Strength {
-  (F64(hits) + smoothing) / (F64(cases) + 2.0 * smoothing)
-}
+// A tenth is added to the counts for and against a clue, so that one that was right 20 times out of
+// 20 is stronger than one that was right once. It's worked out in whole tenths, so that only the
+// division rounds, and equal fractions are equal strengths.
+fn strength_of(hits: Int, cases: Int) -> Strength { F64(10 * hits + 1) / F64(10 * cases + 2) }
 
 data Count { spelling: Text, times: Int }
 

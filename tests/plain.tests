@@ -115,7 +115,7 @@ fn strongest(places: [Place], clues: [Clue], typed: Str) -> Rule? {
     seen = places.filter(place => place.clues.has(clue)).map(place => place.written).sorted()
     spelling = seen.max_by(written => seen.count(other => other == written)) else continue
     hits = seen.count(written => written == spelling)
-    strength = (F64(hits) + 0.1) / (F64(seen.size) + 0.2)
+    strength = F64(10 * hits + 1) / F64(10 * seen.size + 2)
     if keeps_accents(typed, spelling) and strength > (best?.strength else 0.0) {
       best = Rule { clue, spelling, strength, hits, cases: seen.size }
     }

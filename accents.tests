@@ -186,3 +186,18 @@ test "a clue learned beside a typographic apostrophe matches a typed one" {
   model = train(["jusqu’à demain", "jusqu’à lundi", "il a faim", "elle a soif", "on a froid"])
   expect model.restore("jusqu'a mardi").text == "jusqu'à mardi"
 }
+
+test "a clue learned beside a low or an angled single quote matches a typed one" {
+  (opening, closing) = each(("‚", "‘"), ("‹", "›"))
+  model = train(["řekl {opening}být nebo{closing}", "ten byt je", "ten byt je"])
+  expect model.restore("chce 'byt tady'").text == "chce 'být tady'"
+}
+
+test "the apostrophe that Unicode calls a letter separates words like any other" {
+  expect train(["jusquʼà demain", "il a faim"]).restore("jusqu'a mardi").text == "jusqu'à mardi"
+}
+
+test "a sentence that ends in an address stops before any bracket or quote" {
+  closer = each("}", ">", "›")
+  expect not clues_of("el", "ana@x.es.{closer} Él ve el pan").has(:previous_word("<address>"))
+}

@@ -59,3 +59,23 @@ test "a word's key has one character for each of its letters, whatever accents t
     expect key_of(word).char_count() == letters.split(word).size
   }
 }
+
+fn chars_with(property: Str) -> List<Char> {
+  ranges = unicode.property_ranges(property) else panic("Unicode has no {property}")
+  var found = List<Char>()
+  for at in 0..ranges.size by 2 {
+    for code in ranges[at]..=ranges[at + 1] { found.push(Char(u32(code))) }
+  }
+
+  found
+}
+
+test "each of Unicode's quotation marks counts as a plain one" {
+  for mark in chars_with("Quotation_Mark") { expect keys("a{mark}b") is `a ' b` | `a " b` }
+}
+
+test "none of Unicode's quotation marks or closing brackets hides the end of a sentence" {
+  for mark in chars_with("Quotation_Mark") + chars_with("Close_Punctuation") + ">".char_list() {
+    expect keys("a@x.es.{mark} y") == "<address> . | {keys("{mark} y")}"
+  }
+}

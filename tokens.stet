@@ -65,7 +65,7 @@ fn Sentences.next_token(edit self) -> Token? {
   @at = if starts_name(first) { run_end(@text, after_first, continues_name) } else { after_first }
   typed = @text[start..@at]
   key = if unicode.is_digit(first) { copy number_key } else { key_of(plain_quote(typed)) }
-  is_word = unicode.is_letter(first) and typed.chars.all(c => unicode.is_letter(c) or is_mark(c))
+  is_word = is_letter(first) and typed.chars.all(c => is_letter(c) or is_mark(c))
   Token { start, end: @at, key, is_word }
 }
 
@@ -76,8 +76,13 @@ pub fn key_of(word: Str) -> Text {
 // Well-written samples have typographic quotes, which the typed text probably lacks.
 fn plain_quote(token: Str) -> Str {
   match token {
-    "‘" | "’" => "'"
-    "“" | "”" | "„" | "«" | "»" => "\""
+    "‘" | "’" | "‚" | "‛" | "‹" | "›" | "ʼ" => "'"
+    "“" | "”" | "„" | "\u{201f}" | "«" | "»" | "⹂" => "\""
+
+    // These are their East Asian forms.
+    "＇" | "『" | "』" | "﹃" | "﹄" => "'"
+    "「" | "」" | "﹁" | "﹂" | "｢" | "｣" => "\""
+    "\u{ff02}" | "\u{301d}" | "\u{301e}" | "\u{301f}" => "\""
     else => token
   }
 }
@@ -113,16 +118,21 @@ fn is_address(chunk: Str) -> Bool {
 
 // An address fills its chunk, unless a sentence ends there, as in "(see www.example.com.)".
 fn address_size(chunk: Str) -> Size {
-  (address, _) = unicode.split_suffix_where(chunk, c => is_stop("{c}") or is_closer("{c}"))
+  (address, _) = unicode.split_suffix_where(chunk, c => is_stop("{c}") or is_closer(c))
   run_end(chunk, address.size, c => not is_stop("{c}"))
 }
 
-fn is_closer(token: Str) -> Bool { plain_quote(token) is "\"" | "'" | ")" | "]" }
+fn is_closer(c: Char) -> Bool {
+  plain_quote("{c}") is "\"" | "'" | ">" or unicode.category(c) == :close_punctuation
+}
 
 // A name is a word, or something like mp3 or max_size that has to be kept whole and left alone.
-fn starts_name(c: Char) -> Bool { unicode.is_letter(c) or unicode.is_digit(c) or c == '_' }
+fn starts_name(c: Char) -> Bool { is_letter(c) or unicode.is_digit(c) or c == '_' }
 
 fn continues_name(c: Char) -> Bool { starts_name(c) or is_mark(c) }
+
+// Unicode counts this apostrophe as a letter, but it's typed as a plain one, which ends a word.
+fn is_letter(c: Char) -> Bool { unicode.is_letter(c) and c != 'ʼ' }
 
 fn is_mark(c: Char) -> Bool {
   c >= '\u{300}' and unicode.category(c) is :nonspacing_mark | :spacing_mark | :enclosing_mark

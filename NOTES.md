@@ -16,6 +16,7 @@
 - Context stops at `.`, `!`, `?` and `…`, and at the end of a sample. A line break is just a space.
 - Those marks don't stop it inside an address, but they do at the end of one, even before a closing quote or bracket.
 - An apostrophe or a hyphen separates words. In a clue, typographic quotes and apostrophes count as `"` and `'`.
+- An invisible character, such as a soft hyphen or a byte order mark, is kept and has no effect on any clue. A decision covers those that follow its letters. A zero-width space separates words.
 - A capital Σ that ends a word counts as ς, and elsewhere as σ.
 - Each clue stands for the spelling that it was seen with most. On a tie, that's the one that sorts first by code point, so a bare letter comes before an accented one.
 - Of two equally strong clues, the one whose kind comes first in `Clue` decides, and of two endings, the shorter.

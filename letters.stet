@@ -1,6 +1,7 @@
 // Says what an accent is, and takes accents off letters and puts them on.
 //
-// A letter here is one character together with the combining accents that follow it.
+// A letter here is one character together with the combining accents and the invisible characters
+// that follow it.
 
 part proofs/letters
 
@@ -44,6 +45,18 @@ fn find_base(c: Char) -> Char {
 // Whether this is a combining accent, which is written after its letter.
 pub fn is_accent(c: Char) -> Bool { c is '\u{300}'..='\u{36f}' }
 
+// Whether this is a character that a reader doesn't see, such as a soft hyphen or a byte order
+// mark.
+pub fn is_invisible(c: Char) -> Bool {
+  c >= '\u{ad}' and unicode.is_default_ignorable(c) and not is_accent(c)
+}
+
+// Returns the text as a reader sees it.
+pub fn visible(text: Str) -> Text {
+  if not text.chars.any(is_invisible) { return text }
+  Text.from_chars(text.char_list().filter(c => not is_invisible(c)))
+}
+
 // Returns the character without the accents that are composed with it.
 pub fn base(c: Char) -> Char {
   if Int(c) <= last_listed { bases[Int(c)] } else { far_base(c) }
@@ -74,7 +87,7 @@ pub fn split(word: Str) -> List<Str> {
 
   var found = List<Str>(), start = 0
   for (at, c) in unicode.char_indices(word) {
-    if at > 0 and not is_accent(c) {
+    if at > 0 and not is_accent(c) and not is_invisible(c) {
       found.push(word[start..at])
       start = at
     }
@@ -84,20 +97,22 @@ pub fn split(word: Str) -> List<Str> {
   found
 }
 
-// Returns the letter's one character, or none if it has an accent.
+// Returns the letter's one visible character, or none if it has an accent.
 pub fn bare_char(letter: Str) -> Char? {
-  claim if result is some(c) { utf8_chars(letter) == [Int(c)] and is_bare(Int(c)) }
+  claim if result is some(c) { utf8_chars(letter).first() == Int(c) and is_bare(Int(c)) }
 
   var rest = letter
   c = try rest.next_char()
-  if rest.is_empty() and base(c) == c and not is_accent(c) { c } else { none }
+  if rest.chars.all(is_invisible) and base(c) == c and not is_accent(c) { c } else { none }
 }
 
-// Returns the word in lower case with its accents composed, which is how spellings are compared.
+// Returns what's visible of the word, in lower case and with its accents composed, which is how
+// spellings are compared.
 pub fn spelling(word: Str) -> Text {
   if word.bytes.is_ascii() { return word.lower_ascii() }
 
-  parts = split(word)
+  seen = visible(word)
+  parts = split(seen)
   var spelled = ""
   for at, letter in parts {
     if bare_char(letter) is some(c) {
@@ -160,8 +175,23 @@ fn accented_like(letter: Str, model: Str) -> Text {
 
   proof gains_nothing(utf8_chars(letter))
   bare = bare_char(letter) else return letter
+  var unseen = letter
+  _ = unseen.next_char()
+  written = accented(bare, model)
+
+  // The first character only gains accents, and the invisible ones after it gain nothing.
+  prove utf8_chars(letter) == [Int(bare)] + utf8_chars(unseen)
+  proof gains_nothing(utf8_chars(unseen))
+  proof gains_join([Int(bare)], utf8_chars(written), utf8_chars(unseen), utf8_chars(unseen))
+  proof utf8_chars_join(written.bytes, unseen.bytes)
+  written + unseen
+}
+
+fn accented(bare: Char, model: Str) -> Text {
+  claim if is_bare(Int(bare)) { gains([Int(bare)], utf8_chars(result)) }
+
   chars = model.char_list()
-  first = chars.first() else return letter
+  first = chars.first() else return Text.from_chars([bare])
   cased = if base(first) == bare { first } else { unicode.upper_char(first) }
   if base(cased) == bare and not is_accent(cased) { return with_marks(cased, chars) }
 

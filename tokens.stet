@@ -1,7 +1,7 @@
 // Splits text into sentences, and each of those into words, numbers and punctuation.
 
 import unicode
-import ./letters
+import ./letters { is_invisible }
 
 // `start` and `end` are byte offsets. `key` is how a clue refers to the token. For a word, that's
 // in lower case and has no accents, so that it's the same in a sample as in typed text.
@@ -9,6 +9,7 @@ pub data Token { start: Size, end: Size, key: Text, is_word: Bool }
 
 const number_key = "<number>"
 const address_key = "<address>"
+const zero_width_space = '\u{200b}'
 
 // A chunk is a run of text between spaces. `chunk_end` is the end of the last one that was seen.
 pub type Sentences { text: Str, at: Size = 0, chunk_end: Size = 0 }
@@ -45,18 +46,18 @@ fn Sentences.next_token(edit self) -> Token? {
     old @at <= token.start < token.end and token.end == @at and @at <= @text.size
   }
 
-  // Only spaces are passed over.
+  // Only spaces and invisible characters are passed over.
   claim @text.slice(old @at, result?.start else @text.size) is some(gap)
-    and every c in gap.chars { c.is_space() }
+    and every c in gap.chars { c.is_space() or is_invisible(c) }
 
-  start = run_end(@text, @at, c => c.is_space())
+  start = run_end(@text, @at, c => c.is_space() or is_invisible(c))
   var rest = @text[start..]
   first = try rest.next_char()
   after_first = start + first.utf8_size()
 
   if start >= @chunk_end {
     @chunk_end = run_end(@text, start, c => not c.is_space())
-    if is_address(@text[start..@chunk_end]) {
+    if is_address(letters.visible(@text[start..@chunk_end])) {
       @at = after_first + address_size(@text[after_first..@chunk_end])
       return Token { start, end: @at, key: address_key, is_word: false }
     }
@@ -65,7 +66,7 @@ fn Sentences.next_token(edit self) -> Token? {
   @at = if starts_name(first) { run_end(@text, after_first, continues_name) } else { after_first }
   typed = @text[start..@at]
   key = if unicode.is_digit(first) { copy number_key } else { key_of(plain_quote(typed)) }
-  is_word = is_letter(first) and typed.chars.all(c => is_letter(c) or is_mark(c))
+  is_word = is_letter(first) and typed.chars.all(continues_word)
   Token { start, end: @at, key, is_word }
 }
 
@@ -118,7 +119,8 @@ fn is_address(chunk: Str) -> Bool {
 
 // An address fills its chunk, unless a sentence ends there, as in "(see www.example.com.)".
 fn address_size(chunk: Str) -> Size {
-  (address, _) = unicode.split_suffix_where(chunk, c => is_stop("{c}") or is_closer(c))
+  (address, _) =
+    unicode.split_suffix_where(chunk, c => is_stop("{c}") or is_closer(c) or is_invisible(c))
   run_end(chunk, address.size, c => not is_stop("{c}"))
 }
 
@@ -129,7 +131,11 @@ fn is_closer(c: Char) -> Bool {
 // A name is a word, or something like mp3 or max_size that has to be kept whole and left alone.
 fn starts_name(c: Char) -> Bool { is_letter(c) or unicode.is_digit(c) or c == '_' }
 
-fn continues_name(c: Char) -> Bool { starts_name(c) or is_mark(c) }
+fn continues_name(c: Char) -> Bool { starts_name(c) or continues_word(c) }
+
+fn continues_word(c: Char) -> Bool {
+  is_letter(c) or is_mark(c) or (is_invisible(c) and c != zero_width_space)
+}
 
 // Unicode counts this apostrophe as a letter, but it's typed as a plain one, which ends a word.
 fn is_letter(c: Char) -> Bool { unicode.is_letter(c) and c != 'ʼ' }

@@ -36,17 +36,19 @@ test words {
   "a jose@camion.es (https://x.es/mas) y mas" => "a y mas"
 }
 
-test "tokens are in order, and leave out only spaces" (text: Text) {
+fn is_blank(c: Char) -> Bool { c.is_space() or unicode.is_default_ignorable(c) }
+
+test "tokens are in order, and leave out only spaces and invisible characters" (text: Text) {
   var done = 0
   for sentence in sentences(text) {
     for token in sentence {
       expect done <= token.start < token.end
-      expect text[done..token.start].chars.all(c => c.is_space())
+      expect text[done..token.start].chars.all(is_blank)
       done = token.end
     }
   }
 
-  expect text[done..].chars.all(c => c.is_space())
+  expect text[done..].chars.all(is_blank)
 }
 
 test "a word's key has one character for each of its letters, whatever accents they have" {

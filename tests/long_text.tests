@@ -23,3 +23,13 @@ test "every letter of a long word is learned from and restored" {
   expect restored.text == "{word} {word}ña"
   expect restored.decisions.last()?.rule.cases == times
 }
+
+// Text from the web may have "Zalgo" letters, each with its own heap of accents.
+fn heap(number: Int) -> Text {
+  Text.from_chars([0, 1, 2].map(place => Char(u32(0x300 + number / 50.pow(place) % 50))))
+}
+
+test "a word may have very many spellings" {
+  model = accents.train([List.filled_by(times, number => "ma{heap(number)}s").join(" ")])
+  expect model.rules("mas").first_where(rule => rule.clue == :usual)?.cases == times
+}

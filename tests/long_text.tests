@@ -33,3 +33,28 @@ test "a word may have very many spellings" {
   model = accents.train([List.filled_by(times, number => "ma{heap(number)}s").join(" ")])
   expect model.rules("mas").first_where(rule => rule.clue == :usual)?.cases == times
 }
+
+// Returns a different word for each number.
+fn name(number: Int) -> Text {
+  Text.from_chars([0, 1, 2, 3].map(place => Char(u32(0x62 + number / 20.pow(place) % 20))))
+}
+
+// Everything that training keeps a count or a list of.
+type Plenty = words | neighbors | spellings | forms_of_a_letter | accents_on_a_letter
+
+fn part_of(plenty: Plenty, number: Int) -> Text {
+  match plenty {
+    :words => "{name(number)} "
+    :neighbors => "{name(number)} á a "
+    :spellings => "a{heap(number % 300)}e{heap(number / 300)} "
+    :forms_of_a_letter => "a{heap(number)}{name(number)} "
+    :accents_on_a_letter => heap(number)
+  }
+}
+
+// This sets no time limit, so it has a limit on steps, which work that grows as a square exceeds.
+test "the work keeps in proportion to the samples, whatever they have plenty of" {
+  plenty = each(Plenty.all)
+  sample = "a" + List.filled_by(times, number => part_of(plenty, number)).join("")
+  expect accents.train([sample]).restore(sample, 1.0).text == sample
+}

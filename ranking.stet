@@ -13,9 +13,8 @@ pub data Rule { clue: Clue, spelling: Text, strength: Strength, hits: Int, cases
 // division rounds, and equal fractions are equal strengths.
 fn strength_of(hits: Int, cases: Int) -> Strength { F64(10 * hits + 1) / F64(10 * cases + 2) }
 
-data Count { spelling: Text, times: Int }
-
-pub type Tally { counts: Map<Clue, List<Count>> }
+// How many times each clue was seen with each spelling.
+pub type Tally { counts: Map<Clue, Map<Text, Int>> }
 
 pub fn Tally.new() -> Tally { Tally { counts: Map() } }
 
@@ -25,12 +24,7 @@ pub spec fn Tally.has_no_context(self) -> Bool {
 
 // Records one place in the samples where the clue held and the spelling was used.
 pub fn Tally.add(edit self, clue: Clue, spelling: Str) {
-  edit counts = @counts.get_or_insert(clue, [])
-  if edit counts.first_where(count => count.spelling == spelling) is some(count) {
-    count.times += 1
-  } else {
-    counts.push(Count { spelling, times: 1 })
-  }
+  @counts.get_or_insert_by(clue, () => Map()).increment(spelling)
 }
 
 // Each clue stands for the spelling that it was seen with most. Ties are broken by the clues and
@@ -60,17 +54,12 @@ pub fn Tally.ranked(self) -> DecisionList {
   DecisionList { rules, ranks }
 }
 
-fn rule_for(clue: Clue, counts: [Count]) -> Rule {
-  top = counts.min_by(count => (-count.times, count.spelling[..]))
+fn rule_for(clue: Clue, counts: Map<Text, Int>) -> Rule {
+  entries = counts.entry_list()
+  top = entries.min_by(entry => (-entry.value, entry.key[..]))
     else panic("a clue is only stored along with a count")
-  cases = counts.sum(count => count.times)
-  Rule {
-    clue,
-    spelling: top.spelling,
-    strength: strength_of(top.times, cases),
-    hits: top.times,
-    cases,
-  }
+  cases = entries.sum(entry => entry.value)
+  Rule { clue, spelling: top.key, strength: strength_of(top.value, cases), hits: top.value, cases }
 }
 
 // Whether this rule is the stronger, or is as strong and doesn't lose the tie.

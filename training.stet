@@ -6,20 +6,20 @@ import ./ranking { DecisionList, Tally }
 import ./tokens
 
 // The spellings that the samples have for each word, by the word's key.
-pub type Spellings = Map<Text, List<Text>>
+pub type Spellings = Map<Text, Set<Text>>
 
 pub type KnownWord { pub readonly is_ambiguous: Bool, pub readonly list: DecisionList }
   // So a word that isn't ambiguous can be decided without looking around it.
   claim @is_ambiguous or every rule in @list.rules { rule.clue == :usual }
 
 pub fn find_spellings(samples: [Text]) -> Spellings {
-  var spellings = Map<Text, List<Text>>()
+  var spellings = Map<Text, Set<Text>>()
   for sample in samples {
     for sentence in tokens.sentences(sample) {
       for token in sentence {
         if not token.is_word { continue }
         spelling = letters.spelling(sample[token.start..token.end])
-        spellings.get_or_insert(token.key, []).push_unique(spelling)
+        spellings.get_or_insert_by(token.key, () => Set()).add(spelling)
       }
     }
   }

@@ -55,6 +55,6 @@ fn part_of(plenty: Plenty, number: Int) -> Text {
 // This sets no time limit, so it has a limit on steps, which work that grows as a square exceeds.
 test "the work keeps in proportion to the samples, whatever they have plenty of" {
   plenty = each(Plenty.all)
-  sample = "a" + List.filled_by(times, number => part_of(plenty, number)).join("")
+  sample = "a" + List.filled_by(120_000, number => part_of(plenty, number)).join("")
   expect accents.train([sample]).restore(sample, 1.0).text == sample
 }

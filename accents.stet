@@ -48,7 +48,7 @@ pub fn Model.rules(self, word: Str) -> List<Rule> {
 }
 
 // `decisions` is in the order of the text. It has every change, each one that the threshold held
-// back, and the ambiguous words that stayed as they were typed.
+// back, and the ambiguous words that a clue left as they were typed.
 pub data Restored { text: Text, decisions: List<Decision> }
 
 pub fn Restored.changes(self) -> List<Decision> {

@@ -175,18 +175,17 @@ fn accented_like(letter: Str, model: Str) -> Text {
 
   proof gains_nothing(utf8_chars(letter))
   bare = bare_char(letter) else return letter
-  var unseen = letter
-  _ = unseen.next_char()
+  var invisible = letter
+  _ = invisible.next_char()
   written = accented(bare, model)
 
   // The first character only gains accents, and the invisible ones after it gain nothing.
-  prove utf8_chars(letter) == [Int(bare)] + utf8_chars(unseen)
-  proof gains_nothing(utf8_chars(unseen))
-  proof gains_join([Int(bare)], utf8_chars(written), utf8_chars(unseen), utf8_chars(unseen))
-  proof utf8_chars_join(written.bytes, unseen.bytes)
-  written + unseen
+  prove utf8_chars(letter) == [Int(bare)] + utf8_chars(invisible)
+  proof gains_join([Int(bare)], utf8_chars(written), utf8_chars(invisible), utf8_chars(invisible))
+  written + invisible
 }
 
+// Returns the character with the accents of `model`, in its own case.
 fn accented(bare: Char, model: Str) -> Text {
   claim if is_bare(Int(bare)) { gains([Int(bare)], utf8_chars(result)) }
 

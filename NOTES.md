@@ -1,13 +1,9 @@
 # Notes
 
 ## Open questions about the spec
-- **What is an accent?** The spec doesn't say. Here it's any mark from U+0300 to U+036F, whether it follows its letter or is composed with it, and also what sets ł, đ, ø, ħ, ŧ and ı apart from l, d, o, h, t and i. So ñ and ç are accented letters, and so is Cyrillic й, which a Russian keyboard doesn't lose. ß, æ and œ aren't, since a keyboard turns them into two letters.
-- **May a word that has an accent gain another?** Here it may, so "compañia" becomes "compañía". A letter that has an accent is never touched, and a clue that contradicts it doesn't match.
-- **What does the threshold hold back in an unseen word?** Here each letter has its own deciding clue, and each is held to the threshold by itself. So such a word can gain one accent and not another.
 - **Should Turkish have its own capitals?** Here I and İ both count as i. So "Izmir" never becomes "İzmir", and a sample's "Işık" teaches the misspelling "işık". A missing İ was in 185 of the 486 wrong words in a trial on Turkish. The alternative is an option of `train` that pairs I with ı and İ with i, which would be wrong for any other language.
 - **Should a bare domain, a file name or a path be left alone?** Here it isn't, so "camion.es" becomes "camión.es" and "cancion.mp3" becomes "canción.mp3", which breaks them. The alternative is to leave alone anything with a dot or a slash between letters, but then "llego.Esta" and "el/ella" would get no accents.
 - **Should words in capitals be treated differently?** Here they aren't, though Greek leaves their accents off and other languages often do. So "ΚΟΣΜΟΣ" gains an accent, and in a sample it counts against "κόσμος". The alternative is to learn nothing from such words, or to leave them as typed.
-- **Should clues allow for punctuation that a keyboard lacks?** Here only quotes and apostrophes do. A clue learned beside ¿, … or — doesn't match text that leaves it out or has ... or - for it. So the demo restores "¿Cuando vienes?" but not "Cuando vienes?". The alternative is to learn from each sample as it would be typed too.
 
 ## Rules that must always hold
 1. Only accents change. Stripping them from the output gives the same text as stripping them from the input.
@@ -17,9 +13,12 @@
 5. Every change is reported, with its clue and that clue's strength.
 
 ## Other rules
+- An accent is any mark from U+0300 to U+036F, whether it follows its letter or is composed with it, and also what sets ł, đ, ø, ħ, ŧ and ı apart from l, d, o, h, t and i. So ñ, ç and Cyrillic й are accented letters, and ß, æ and œ aren't.
+- A word that has an accent may gain another, so "compañia" becomes "compañía". A letter that has an accent is never touched, and a clue that contradicts it doesn't match.
+- Each letter of an unseen word has its own deciding clue, and meets the threshold by itself. So such a word can gain one accent and not another.
 - Context stops at `.`, `!`, `?` and `…`, and at the end of a sample. A line break is just a space.
 - Those marks don't stop it inside an address, but they do at the end of one, even before a closing quote or bracket.
-- An apostrophe or a hyphen separates words. In a clue, typographic quotes and apostrophes count as `"` and `'`.
+- An apostrophe or a hyphen separates words. In a clue, typographic quotes and apostrophes count as `"` and `'`. No other mark counts as its plain form, so a clue learned beside ¿, … or — doesn't match text that leaves it out or has ... or - for it.
 - An invisible character, such as a soft hyphen or a byte order mark, is kept and has no effect on any clue. A decision covers those that follow its letters. A zero-width space separates words.
 - A capital Σ that ends a word counts as ς, and elsewhere as σ.
 - Each clue stands for the spelling that it was seen with most. On a tie, that's the one that sorts first by code point, so a bare letter comes before an accented one.

@@ -11,6 +11,7 @@ import ./ranking { DecisionList }
 import ./tokens { Token }
 import ./training { KnownWord }
 
+pub type Capitals = letters.Capitals
 pub type Clue = clues.Clue
 pub type Decision = decisions.Decision
 pub type Outcome = decisions.Outcome
@@ -24,14 +25,15 @@ pub const default_threshold: Strength = 0.75
 pub fn strip(text: Str) -> Text { letters.strip(text) }
 
 // What was learned about one language.
-pub type Model { words: Map<Text, KnownWord>, letters: Map<Char, DecisionList> }
+pub type Model { words: Map<Text, KnownWord>, letters: Map<Char, DecisionList>, capitals: Capitals }
 
 // Learns from correctly written texts. Each may be anything from a sentence to a book.
-pub fn train(samples: [Text]) -> Model {
+pub fn train(samples: [Text], capitals: Capitals = :standard) -> Model {
   spellings = training.find_spellings(samples)
   Model {
     words: training.learn_words(samples, spellings),
     letters: training.learn_letters(spellings),
+    capitals,
   }
 }
 

@@ -7,6 +7,9 @@ part proofs/letters
 
 import unicode
 
+// Which capital goes with which small letter. In Turkish, I is the capital of ı, and İ of i.
+pub type Capitals = standard | turkish
+
 // Past this character, the only letters that are composed with an accent are those in `far_base`.
 const last_listed = 0x212b
 

@@ -1,6 +1,6 @@
 // Tries text with characters that a reader can't see, such as soft hyphens and byte order marks.
 
-import accents
+import accents { Capitals }
 import unicode
 
 test "a soft hyphen doesn't split a typed word" {
@@ -27,15 +27,15 @@ fn reasons(restored: accents.Restored) -> List<(accents.Rule, accents.Outcome)> 
 }
 
 // Expects the same answer with `hidden` in the sample and the typed text as without it.
-fn expect_no_effect(hidden: Str, sample: Str, typed: Str) {
-  expected = accents.train([without(hidden, sample)]).restore(without(hidden, typed), 0.5)
-  restored = accents.train([copy sample]).restore(typed, 0.5)
+fn expect_no_effect(hidden: Str, sample: Str, typed: Str, capitals: Capitals = :standard) {
+  expected = accents.train([without(hidden, sample)], capitals).restore(without(hidden, typed), 0.5)
+  restored = accents.train([copy sample], capitals).restore(typed, 0.5)
   expect without(hidden, restored.text) == expected.text
   expect reasons(restored) == reasons(expected)
   expect accents.strip(restored.text) == accents.strip(typed)
 }
 
-const pieces = "a á A n ñ ó \u{301} Σ ς 7 _ . , ) @ ww w. :/ /"
+const pieces = "a á A n ñ ó \u{301} i I \u{307} Σ ς 7 _ . , ) @ ww w. :/ /"
 
 // About a quarter of the text is the hidden character, and another quarter is spaces.
 fn text_of(picks: [u8], hidden: Str) -> Text {
@@ -56,7 +56,7 @@ test "the accents and their clues are the same wherever such a character is put"
   for hidden in ["\u{ad}", "\u{200e}", "\u{fe0f}"] {
     written = text_of(sample, hidden)
     for text in [text_of(typed, hidden), written, accents.strip(written)] {
-      expect_no_effect(hidden, written, text)
+      for capitals in Capitals.all { expect_no_effect(hidden, written, text, capitals) }
     }
   }
 }

@@ -1,6 +1,6 @@
 // Tries the package's rules on text that mixes scripts, cases and stray accents.
 
-import accents
+import accents { Capitals }
 import unicode
 
 const pieces = [
@@ -25,6 +25,7 @@ const pieces = [
   "ǅ",
   "한",
   "\u{301}",
+  "\u{307}",
   "\u{323}",
   "\u{344}",
   "\u{5b0}",
@@ -68,19 +69,21 @@ fn expect_rules(model: accents.Model, text: Str) {
 
 test "only bare letters change, and every change is reported" (sample: List<u8>, typed: List<u8>) {
   written = text_of(sample)
-  model = accents.train([written])
+  models = Capitals.all.map(capitals => accents.train([written], capitals))
   for text in [
     text_of(typed),
     written,
     accents.strip(written),
     unicode.upper(accents.strip(written)),
   ] {
-    expect_rules(model, text)
+    for model in models { expect_rules(model, text) }
   }
 }
 
 test "the same holds for any text at all" (sample: Text, typed: Text) {
-  expect_rules(accents.train([sample, "á é í ó ú ñ"]), typed)
+  for capitals in Capitals.all {
+    expect_rules(accents.train([sample, "á é í ó ú ñ"], capitals), typed)
+  }
 }
 
 test "a sample in any of these languages comes back as it was written" {
@@ -110,17 +113,18 @@ test "letters with strokes come back from plain ASCII" {
 
 test "every accented letter is restored in known and unseen words, and gains nothing once typed" {
   set_time_limit(120s)
+  capitals = each(Capitals.all)
   for code in 0..=0x10_ffff {
     c = Char.of(u32(code)) else continue
     bare = accents.strip("{c}")
     if not unicode.is_letter(c) or bare == "{c}" { continue }
 
-    // README.md says that a capital I never gets its dot.
-    wanted = if c == 'İ' { "I" } else { "{c}" }
-    restored = accents.train(["ß{c}ß"]).restore("ß{bare}ß ßß{bare}ß")
+    // README.md says that I only gets its dot with Turkish capitals.
+    wanted = if c == 'İ' and capitals == :standard { "I" } else { "{c}" }
+    restored = accents.train(["ß{c}ß"], capitals).restore("ß{bare}ß ßß{bare}ß")
     expect unicode.nfc(restored.text) == unicode.nfc("ß{wanted}ß ßß{wanted}ß")
 
-    rival = accents.train(["ß{bare}\u{35b}ß"])
+    rival = accents.train(["ß{bare}\u{35b}ß"], capitals)
     for letter in ["{c}", unicode.nfd("{c}")] {
       typed = "ß{letter}ß ßß{letter}ß"
       expect rival.restore(typed, 0.0).text == typed

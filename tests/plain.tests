@@ -2,8 +2,9 @@
 // word, that goes back through the samples and counts. The two have to agree on the text, and on
 // every field of every decision.
 
-import accents { Clue, Decision, Outcome, Restored, Rule, Strength }
+import accents { Capitals, Clue, Decision, Outcome, Restored, Rule, Strength }
 import random
+import unicode
 
 // There are few words, and most have a twin, so that generated samples often overlap and tie.
 table Word | text: Str {
@@ -25,9 +26,42 @@ type Sentence = List<Word> where it.size <= 8
 type Sentences = List<Sentence> where it.size <= 12
 type Percent = u8 where it <= 100
 
-fn bare(text: Str) -> Text {
-  text.replace("á", "a").replace("é", "e").replace("ó", "o").replace("ñ", "n")
+table bare_letter(c: Char) -> Char {
+  'á'  => 'a'
+  'Á'  => 'A'
+  'é'  => 'e'
+  'É'  => 'E'
+  'ó'  => 'o'
+  'Ó'  => 'O'
+  'ñ'  => 'n'
+  'Ñ'  => 'N'
+  'ı'  => 'i'
+  'İ'  => 'I'
+  else => c
 }
+
+fn bare(text: Str) -> Text { Text.from_chars(text.char_list().map(bare_letter)) }
+
+fn key(word: Str) -> Text { unicode.lower_simple(bare(word)) }
+
+fn small(word: Str, capitals: Capitals) -> Text {
+  unicode.lower_simple(word.replace("I", if capitals == :turkish { "ı" } else { "i" }))
+}
+
+// Returns the spelling with a capital wherever one was typed.
+fn in_case_of(typed: Str, spelling: Str, capitals: Capitals) -> Text {
+  var written = spelling.char_list()
+  for at, c in typed.char_list() {
+    if not unicode.is_upper(c) { continue }
+    has_dot = c == 'İ' or (capitals == :turkish and written[at] == 'i')
+    written[at] = if has_dot { 'İ' } else { unicode.upper_char(written[at]) }
+  }
+
+  Text.from_chars(written)
+}
+
+// What `train` is given, with each sample as a list of words.
+data Training { samples: List<List<Text>>, capitals: Capitals = :standard }
 
 // A place in the samples, with what was written there and the clues that held.
 data Place { written: Text, clues: List<Clue> }
@@ -38,7 +72,7 @@ fn is_stop(word: Str) -> Bool { word is "." | "!" | "?" | "…" }
 fn neighbor(words: [Text], at: Int, other: Int) -> Text {
   if other < 0 or (other < at and words[other..at].any(word => is_stop(word))) { return "<start>" }
   if other >= words.size or (other > at and is_stop(words[other - 1])) { return "<end>" }
-  bare(words[other])
+  key(words[other])
 }
 
 fn endings(word: Str) -> List<Text> {
@@ -61,7 +95,7 @@ fn word_clues(words: [Text], at: Int) -> List<Clue> {
 
 // These are in that order too.
 fn letter_clues(word: Str, at: Int) -> List<Clue> {
-  padded = "#{bare(word)}#"
+  padded = "#{key(word)}#"
   var clues = List<Clue>()
   for size in 0..=4 {
     for back in 0..=size {
@@ -74,12 +108,13 @@ fn letter_clues(word: Str, at: Int) -> List<Clue> {
   clues
 }
 
-fn word_places(samples: [List<Text>], typed: Str) -> List<Place> {
+fn word_places(training: Training, typed: Str) -> List<Place> {
   var places = List<Place>()
-  for sample in samples {
+  for sample in training.samples {
     for at, word in sample {
-      if bare(word) == bare(typed) {
-        places.push(Place { written: word, clues: word_clues(sample, at) })
+      if key(word) == key(typed) {
+        written = small(word, training.capitals)
+        places.push(Place { written, clues: word_clues(sample, at) })
       }
     }
   }
@@ -87,11 +122,12 @@ fn word_places(samples: [List<Text>], typed: Str) -> List<Place> {
   places
 }
 
-fn letter_places(samples: [List<Text>], letter: Str) -> List<Place> {
+fn letter_places(training: Training, letter: Str) -> List<Place> {
   var places = List<Place>()
-  for word in Set.of(samples.flat_map(sample => sample)) {
+  words = training.samples.flat_map(sample => sample)
+  for word in Set.of(words.map(written => small(written, training.capitals))) {
     for at, c in word.char_list() {
-      if bare("{c}") == letter {
+      if bare("{c}") == key(letter) {
         places.push(Place { written: "{c}", clues: letter_clues(word, at) })
       }
     }
@@ -103,7 +139,7 @@ fn letter_places(samples: [List<Text>], letter: Str) -> List<Place> {
 fn keeps_accents(typed: Str, spelling: Str) -> Bool {
   wanted = spelling.char_list()
   for at, c in typed.char_list() {
-    if Int(c) > 127 and wanted[at] != c { return false }
+    if bare_letter(c) != c and wanted[at] != unicode.lower_char(c) { return false }
   }
 
   true
@@ -125,10 +161,17 @@ fn strongest(places: [Place], clues: [Clue], typed: Str) -> Rule? {
 }
 
 // Writes what becomes of `typed`, which is at `start` in the input, and reports the rule if any.
-fn settle(edit restored: Restored, start: Size, typed: Str, deciding: Rule?, threshold: Strength) {
+fn settle(
+  edit restored: Restored,
+  start: Size,
+  typed: Str,
+  deciding: Rule?,
+  threshold: Strength,
+  capitals: Capitals,
+) {
   rule = deciding else return restored.text.add(typed)
   is_weak = rule.strength < threshold
-  written = if is_weak { typed } else { rule.spelling[..] }
+  written = if is_weak { copy typed } else { in_case_of(typed, rule.spelling, capitals) }
   outcome: Outcome = if is_weak {
     :too_weak
   } else if written == typed {
@@ -150,25 +193,40 @@ fn settle(edit restored: Restored, start: Size, typed: Str, deciding: Rule?, thr
 
 fn restore_word(
   edit restored: Restored,
-  samples: [List<Text>],
+  training: Training,
   words: [Text],
   at: Int,
   threshold: Strength,
 ) {
   typed = words[at]
+  capitals = training.capitals
   var start = words[..at].sum(word => word.size + 1)
-  places = word_places(samples, typed)
+  places = word_places(training, typed)
   if places.any(place => place.written != places[0].written) {
     rule = strongest(places, word_clues(words, at), typed)
-    settle(edit restored, start, typed, rule, threshold)
+    settle(edit restored, start, typed, rule, threshold, capitals)
   } else if not places.is_empty() {
     rule = strongest(places, [:usual], typed)
-    settle(edit restored, start, typed, unless_for(typed, rule), threshold)
+    settle(
+      edit restored,
+      start,
+      typed,
+      unless_for(small(typed, capitals), rule),
+      threshold,
+      capitals,
+    )
   } else {
     for i, c in typed.char_list() {
       letter = "{c}"
-      rule = strongest(letter_places(samples, letter), letter_clues(typed, i), letter)
-      settle(edit restored, start, letter, unless_for(letter, rule), threshold)
+      rule = strongest(letter_places(training, letter), letter_clues(typed, i), letter)
+      settle(
+        edit restored,
+        start,
+        letter,
+        unless_for(small(letter, capitals), rule),
+        threshold,
+        capitals,
+      )
       start += letter.size
     }
   }
@@ -179,14 +237,14 @@ fn unless_for(typed: Str, rule: Rule?) -> Rule? {
   if rule?.spelling == typed { none } else { rule }
 }
 
-fn expect_agreement(samples: [List<Text>], words: [Text], threshold: Strength) {
+fn expect_agreement(training: Training, words: [Text], threshold: Strength) {
   var expected = Restored { text: "", decisions: [] }
   for at in 0..words.size {
     if at > 0 { expected.text.add(" ") }
-    restore_word(edit expected, samples, words, at, threshold)
+    restore_word(edit expected, training, words, at, threshold)
   }
 
-  model = accents.train(samples.map(sample => sample.join(" ")))
+  model = accents.train(training.samples.map(sample => sample.join(" ")), training.capitals)
   expect model.restore(words.join(" "), threshold) == expected
 }
 
@@ -197,10 +255,11 @@ test "the package agrees with the plain version" (
   sentence: Sentence,
   percent: Percent,
 ) {
+  training = Training { samples: samples.map(sample => texts(sample)) }
   typed = texts(sentence)
   for threshold in [0.0, F64(percent) / 100.0] {
-    expect_agreement(samples.map(sample => texts(sample)), typed, threshold)
-    expect_agreement(samples.map(sample => texts(sample)), typed.map(word => bare(word)), threshold)
+    expect_agreement(training, typed, threshold)
+    expect_agreement(training, typed.map(word => bare(word)), threshold)
   }
 }
 
@@ -226,7 +285,26 @@ test "they agree on long words, long sentences and many sentences" {
   samples = List.filled_by(3, _ => invented_text(edit rng, 60, marks))
   typed =
     invented_text(edit rng, 300, marks).map(word => if rng.chance(0.8) { bare(word) } else { word })
-  expect_agreement(samples, typed, 0.93)
+  expect_agreement(Training { samples }, typed, 0.93)
+}
+
+// Returns words of up to four of these letters.
+fn words_from(edit rng: random.Rng, size: Size, alphabet: Str) -> List<Text> {
+  choices = alphabet.char_list()
+  List.filled_by(size, _ => {
+    Text.from_chars(List.filled_by(1 + rng.below(4), _ => choices[rng.below(choices.size)]))
+  })
+}
+
+test "they agree on capitals, Turkish or not, whichever forms of i the samples have" (seed: u32) {
+  var rng = random.new(seed)
+  for alphabet in ["iıIİnÑ", "iİn", "In", "ñ"] {
+    samples: List<List<Text>> = [words_from(edit rng, 20, alphabet)]
+    typed = words_from(edit rng, 12, "iiIIıİnN")
+    for capitals in Capitals.all {
+      expect_agreement(Training { samples, capitals }, typed, rng.float())
+    }
+  }
 }
 
 test "the order of the samples doesn't matter" (samples: Sentences, sentence: Sentence) {

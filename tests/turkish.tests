@@ -51,3 +51,34 @@ test "the dot is held to the threshold in an unseen word" {
   expect explained(restored)
     == [`I stays: too weak a clue for i (in the letters "_", strength 0.969)`]
 }
+
+// Each letter in the ways that Turkish writes it: small, as a capital, and decomposed.
+table Letter | small: Str | capital: Str | decomposed: Str {
+  dotted     | "i"        | "İ"          | "I\u{307}"
+  dotless    | "ı"        | "I"          | "I"
+  circumflex | "î"        | "Î"          | "I\u{302}"
+  cedilla    | "ş"        | "Ş"          | "S\u{327}"
+}
+
+fn Letter.forms(self) -> List<Str> { [@small, @capital, @decomposed] }
+
+test "a word that a sample has in any case is spelled correctly in every case" {
+  (first, last) = (each(Letter.all), each(Letter.all))
+  model = turkish("{each(first.forms())}k{each(last.forms())}")
+  spelling = "{first.small}k{last.small}"
+  for start in [first.small, first.capital] {
+    for end in [last.small, last.capital] {
+      expect model.rules("{start}k{end}").map(rule => rule.spelling) == [spelling]
+
+      known_and_unseen = "{start}k{end} {start}kk{end}"
+      expect model.restore(accents.strip(known_and_unseen)).text == known_and_unseen
+      expect model.restore(known_and_unseen).decisions.is_empty()
+    }
+  }
+}
+
+test "all four letters count as i in a clue" {
+  model = turkish("{each("i", "ı", "I", "İ")} şu. o su. o su.")
+  expect model.restore("{each("i", "ı", "I", "İ")} su").changes().last()?.rule.clue
+    == :previous_word("i")
+}

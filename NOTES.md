@@ -1,11 +1,11 @@
 # Notes
 
 ## Open questions about the spec
-- **Should Turkish have its own capitals?** Here I and İ both count as i. So "Izmir" never becomes "İzmir", and a sample's "Işık" teaches the misspelling "işık". A missing İ was in 185 of the 486 wrong words in a trial on Turkish. The alternative is an option of `train` that pairs I with ı and İ with i, which would be wrong for any other language.
 - **Should a bare domain, a file name or a path be left alone?** Here it isn't, so "camion.es" becomes "camión.es" and "cancion.mp3" becomes "canción.mp3", which breaks them. The alternative is to leave alone anything with a dot or a slash between letters, but then "llego.Esta" and "el/ella" would get no accents.
 - **Should words in capitals be treated differently?** Here they aren't, though Greek leaves their accents off and other languages often do. So "ΚΟΣΜΟΣ" gains an accent, and in a sample it counts against "κόσμος". The alternative is to learn nothing from such words, or to leave them as typed.
 
 ## Rules that must always hold
+These hold with Turkish capitals and without.
 1. Only accents change. Stripping them from the output gives the same text as stripping them from the input.
 2. An accent that I typed is kept.
 3. The strongest clue that matches decides.
@@ -20,6 +20,7 @@
 - Those marks don't stop it inside an address, but they do at the end of one, even before a closing quote or bracket.
 - An apostrophe or a hyphen separates words. In a clue, typographic quotes and apostrophes count as `"` and `'`. No other mark counts as its plain form, so a clue learned beside ¿, … or — doesn't match text that leaves it out or has ... or - for it.
 - An invisible character, such as a soft hyphen or a byte order mark, is kept and has no effect on any clue. A decision covers those that follow its letters. A zero-width space separates words.
+- With Turkish capitals, only a bare I is the capital of ı, so Î is still the capital of î. An I of an unseen word whose clue is for ı is right as typed, and isn't reported.
 - A capital Σ that ends a word counts as ς, and elsewhere as σ.
 - Each clue stands for the spelling that it was seen with most. On a tie, that's the one that sorts first by code point, so a bare letter comes before an accented one.
 - Of two equally strong clues, the one whose kind comes first in `Clue` decides, and of two endings, the shorter. Tied clues that can't hold at the same place are listed by `rules` in the order that the samples have them.

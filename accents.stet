@@ -28,11 +28,12 @@ pub fn strip(text: Str) -> Text { letters.strip(text) }
 pub type Model { words: Map<Text, KnownWord>, letters: Map<Char, DecisionList>, capitals: Capitals }
 
 // Learns from correctly written texts. Each may be anything from a sentence to a book.
+// For Turkish, pass `capitals: :turkish`, which the model then restores with too.
 pub fn train(samples: [Text], capitals: Capitals = :standard) -> Model {
-  spellings = training.find_spellings(samples)
+  spellings = training.find_spellings(samples, capitals)
   Model {
-    words: training.learn_words(samples, spellings),
-    letters: training.learn_letters(spellings),
+    words: training.learn_words(samples, spellings, capitals),
+    letters: training.learn_letters(spellings, capitals),
     capitals,
   }
 }
@@ -66,14 +67,14 @@ pub fn Model.restore(self, text: Str, threshold: Strength = default_threshold) -
   claim strip(result.text) == strip(text)
   claim letters.only_gains_accents(text, result.text)
   claim result.text.bytes == decisions.rewritten(text, result.decisions)
-  claim are_sound(result.decisions, text, threshold)
+  claim are_sound(result.decisions, text, threshold, @capitals)
 
   // No word or letter is skipped, and each is decided by the strongest clue that matches it.
   claim identical(followed(result.decisions), due)
 
   var made = List<Decision>()
   for sentence in tokens.sentences(text) {
-    invariant are_sound(made, text, threshold)
+    invariant are_sound(made, text, threshold, @capitals)
     invariant identical(followed(made) + @rulings(text, _rest.remaining()), due)
 
     spec earlier = followed(made)
@@ -82,7 +83,7 @@ pub fn Model.restore(self, text: Str, threshold: Strength = default_threshold) -
 
       if not token.is_word { continue }
       if @words.get(token.key) is some(known) {
-        if decide_word(known, text, sentence, at, threshold) is some(decision) {
+        if decide_word(known, text, sentence, at, threshold, @capitals) is some(decision) {
           made.push(decision)
         }
       } else {
@@ -96,9 +97,9 @@ pub fn Model.restore(self, text: Str, threshold: Strength = default_threshold) -
   Restored { text: restored, decisions: made }
 }
 
-spec fn are_sound(made: [Decision], text: Str, threshold: Strength) -> Bool {
+spec fn are_sound(made: [Decision], text: Str, threshold: Strength, capitals: Capitals) -> Bool {
   every decision in made {
-    decision.is_about(text) and decision.obeys(threshold) and decision.follows_rule()
+    decision.is_about(text) and decision.obeys(threshold) and decision.follows_rule(capitals)
   }
 }
 
@@ -109,16 +110,17 @@ fn decide_word(
   sentence: [Token],
   at: Size,
   threshold: Strength,
+  capitals: Capitals,
 ) -> Decision? {
   spec word = text[sentence[at].start..sentence[at].end]
   spec holding = clues.around_word(sentence, at)
 
   claim if result is some(decision) {
-    decision.is_about(text) and decision.obeys(threshold) and decision.follows_rule()
+    decision.is_about(text) and decision.obeys(threshold) and decision.follows_rule(capitals)
   }
 
   claim text.slice(sentence[at].start, sentence[at].end) is some(part)
-    and identical(result?.rule, word_rule(known, part, holding))
+    and identical(result?.rule, word_rule(known, part, holding, capitals))
   claim if result is some(decision) {
     decision.start == sentence[at].start and decision.end == sentence[at].end
   }
@@ -139,14 +141,14 @@ fn decide_word(
   typed = text[token.start..token.end]
   found: List<Clue> = if known.is_ambiguous { clues.around_word(sentence, at) } else { [:usual] }
   rule = try known.list.strongest(found, spelling => letters.agrees(typed, spelling))
-  if not known.is_ambiguous and rule.spelling == letters.spelling(typed) { return none }
+  if not known.is_ambiguous and rule.spelling == letters.spelling(typed, capitals) { return none }
 
-  decisions.decide(text, token.start, token.end, rule, threshold)
+  decisions.decide(text, token.start, token.end, rule, threshold, capitals)
 }
 
 // Returns a decision for each bare letter of an unseen word whose strongest clue is for an accent.
 fn Model.decide_letters(self, text: Str, token: Token, threshold: Strength) -> List<Decision> {
-  claim are_sound(result, text, threshold)
+  claim are_sound(result, text, threshold, @capitals)
   claim text.slice(token.start, token.end) is some(word)
     and identical(followed(result), @letter_rulings(token, letters.split(word)))
 
@@ -159,12 +161,13 @@ fn Model.decide_letters(self, text: Str, token: Token, threshold: Strength) -> L
 
     start = end
     end += letter.size
-    if letters.bare_char(letter) is none { continue }
+    bare = letters.bare_char(letter) else continue
 
     list = @letters.get(key[at]) else continue
     rule = list.strongest(clues.around_letter(key, at), _ => true) else continue
-    if rule.spelling != "{key[at]}" {
-      made.push(decisions.decide(text, start, end, rule, threshold))
+    as_typed = if @capitals.is_dotless(bare) { 'ı' } else { key[at] }
+    if rule.spelling != "{as_typed}" {
+      made.push(decisions.decide(text, start, end, rule, threshold, @capitals))
     }
   }
 

@@ -1,6 +1,6 @@
 // Holds a deciding clue to the caller's threshold, and writes the outcome into the text.
 
-import ./letters
+import ./letters { Capitals }
 import ./ranking { Rule, Strength }
 
 // `confirmed` means that the clue is for what was typed. `too_weak` means that it's below the
@@ -29,11 +29,18 @@ pub Decision is Shown {
   }
 }
 
-pub fn decide(text: Str, start: Size, end: Size, take rule: Rule, threshold: Strength) -> Decision {
+pub fn decide(
+  text: Str,
+  start: Size,
+  end: Size,
+  take rule: Rule,
+  threshold: Strength,
+  capitals: Capitals,
+) -> Decision {
   claim result.start == start and result.end == end and identical(result.rule, old rule)
-  claim result.is_about(text) and result.obeys(threshold) and result.follows_rule()
+  claim result.is_about(text) and result.obeys(threshold) and result.follows_rule(capitals)
   claim if result.outcome != :too_weak {
-    result.written == letters.add_accents(text[start..end], result.rule.spelling)
+    result.written == letters.add_accents(text[start..end], result.rule.spelling, capitals)
   }
 
   typed = text[start..end]
@@ -42,7 +49,7 @@ pub fn decide(text: Str, start: Size, end: Size, take rule: Rule, threshold: Str
     return Decision { start, end, typed, written: typed, rule, outcome: :too_weak }
   }
 
-  written = letters.add_accents(typed, rule.spelling)
+  written = letters.add_accents(typed, rule.spelling, capitals)
   outcome: Outcome = if written == typed { :confirmed } else { :changed }
   Decision { start, end, typed, written, rule, outcome }
 }
@@ -93,8 +100,8 @@ pub spec fn Decision.obeys(self, threshold: Strength) -> Bool {
 }
 
 // Whether a clue that was strong enough had its own spelling's accents put on the word.
-pub spec fn Decision.follows_rule(self) -> Bool {
-  @outcome == :too_weak or @written == letters.add_accents(@typed, @rule.spelling)
+pub spec fn Decision.follows_rule(self, capitals: Capitals) -> Bool {
+  @outcome == :too_weak or @written == letters.add_accents(@typed, @rule.spelling, capitals)
 }
 
 // The text with each decision's part replaced by what it wrote, and the rest left alone.

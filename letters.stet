@@ -10,6 +10,9 @@ import unicode
 // Which capital goes with which small letter. In Turkish, I is the capital of ı, and İ of i.
 pub type Capitals = standard | turkish
 
+// Whether this is the capital of ı.
+pub fn Capitals.is_dotless(self, c: Char) -> Bool { self == :turkish and c == 'I' }
+
 // Past this character, the only letters that are composed with an accent are those in `far_base`.
 const last_listed = 0x212b
 
@@ -111,8 +114,10 @@ pub fn bare_char(letter: Str) -> Char? {
 
 // Returns what's visible of the word, in lower case and with its accents composed, which is how
 // spellings are compared.
-pub fn spelling(word: Str) -> Text {
-  if word.bytes.is_ascii() { return word.lower_ascii() }
+pub fn spelling(word: Str, capitals: Capitals) -> Text {
+  if word.bytes.is_ascii() and (capitals == :standard or not word.has('I')) {
+    return word.lower_ascii()
+  }
 
   seen = visible(word)
   parts = split(seen)
@@ -120,7 +125,8 @@ pub fn spelling(word: Str) -> Text {
   for at, letter in parts {
     if bare_char(letter) is some(c) {
       is_final_sigma = c == 'Σ' and 0 < at and at == parts.size - 1
-      spelled.push_char(if is_final_sigma { 'ς' } else { unicode.lower_char(c) })
+      small = if capitals.is_dotless(c) { 'ı' } else { unicode.lower_char(c) }
+      spelled.push_char(if is_final_sigma { 'ς' } else { small })
     } else {
       spelled.add(composed_lower(letter))
     }
@@ -145,7 +151,8 @@ pub fn agrees(typed: Str, wanted: Str) -> Bool {
 
   wanted_letters = split(wanted)
   for at, letter in split(typed) {
-    if bare_char(letter) is none and wanted_letters.get(at) != spelling(letter)[..] { return false }
+    if bare_char(letter) is not none { continue }
+    if wanted_letters.get(at) != composed_lower(visible(letter))[..] { return false }
   }
 
   true
@@ -153,7 +160,7 @@ pub fn agrees(typed: Str, wanted: Str) -> Bool {
 
 // Gives each bare letter of the typed word the accents that it has in the wanted spelling. The
 // word's case, and the letters that already have accents, stay as they are.
-pub fn add_accents(typed: Str, wanted: Str) -> Text {
+pub fn add_accents(typed: Str, wanted: Str, capitals: Capitals) -> Text {
   claim only_gains_accents(typed, result)
 
   typed_letters = split(typed)
@@ -163,7 +170,7 @@ pub fn add_accents(typed: Str, wanted: Str) -> Text {
     // Each letter only gains accents, so the part of the word that's done does too.
     invariant only_gains_accents(joined(typed_letters[..at]), written)
 
-    new_letter = accented_like(letter, wanted_letters.get(at) else letter)
+    new_letter = accented_like(letter, wanted_letters.get(at) else letter, capitals)
     proof gains_in_turn(joined(typed_letters[..at]), written, letter, new_letter)
     proof utf8_join(joined(typed_letters[..at]), letter)
     written.add(new_letter)
@@ -173,14 +180,14 @@ pub fn add_accents(typed: Str, wanted: Str) -> Text {
 }
 
 // If the letter is bare, gives it the accents of `model`, which is a letter in lower case.
-fn accented_like(letter: Str, model: Str) -> Text {
+fn accented_like(letter: Str, model: Str, capitals: Capitals) -> Text {
   claim only_gains_accents(letter, result)
 
   proof gains_nothing(utf8_chars(letter))
   bare = bare_char(letter) else return letter
   var invisible = letter
   _ = invisible.next_char()
-  written = accented(bare, model)
+  written = accented(bare, model, capitals)
 
   // The first character only gains accents, and the invisible ones after it gain nothing.
   prove utf8_chars(letter) == [Int(bare)] + utf8_chars(invisible)
@@ -189,8 +196,10 @@ fn accented_like(letter: Str, model: Str) -> Text {
 }
 
 // Returns the character with the accents of `model`, in its own case.
-fn accented(bare: Char, model: Str) -> Text {
+fn accented(bare: Char, model: Str, capitals: Capitals) -> Text {
   claim if is_bare(Int(bare)) { gains([Int(bare)], utf8_chars(result)) }
+
+  if capitals.is_dotless(bare) and model == "i" { return "İ" }
 
   chars = model.char_list()
   first = chars.first() else return Text.from_chars([bare])

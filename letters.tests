@@ -28,9 +28,9 @@ const unstroked = "ldohtiLDOHT"
 
 test "a stroke is an accent, which is stripped, restored and kept" {
   expect strip(stroked) == unstroked
-  expect add_accents(unstroked, spelling(stroked)) == stroked
-  expect add_accents(stroked, "ĺďóĥťíĺďóĥť") == stroked
-  for c in stroked.chars { expect not agrees("{c}", spelling(strip("{c}"))) }
+  expect add_accents(unstroked, spelling(stroked, :standard), :standard) == stroked
+  expect add_accents(stroked, "ĺďóĥťíĺďóĥť", :standard) == stroked
+  for c in stroked.chars { expect not agrees("{c}", spelling(strip("{c}"), :standard)) }
 }
 
 fn plainly_stripped(c: Char) -> Text {
@@ -58,14 +58,19 @@ expect split("n\u{303}u\u{323}\u{301}é") == ["n\u{303}", "u\u{323}\u{301}", "é
 expect split("").is_empty()
 
 test spelling {
-  "Σ"               => "σ"
-  "ΣΕΙΣΜΌΣ"         => "σεισμός"
-  "Esta"            => "esta"
-  "ESTA\u{301}"     => "está"
-  "ŁÓDŹ"            => "łódź"
-  "I\u{307}zmir"    => "izmir"
-  "J\u{30c}"        => "ǰ"
-  "E\u{301}\u{323}" => "ẹ\u{301}"
+  "Σ", :standard               => "σ"
+  "ΣΕΙΣΜΌΣ", :standard         => "σεισμός"
+  "Esta", :standard            => "esta"
+  "ESTA\u{301}", :standard     => "está"
+  "ŁÓDŹ", :standard            => "łódź"
+  "I\u{307}zmir", :standard    => "izmir"
+  "J\u{30c}", :standard        => "ǰ"
+  "E\u{301}\u{323}", :standard => "ẹ\u{301}"
+  "Isik", :standard            => "isik"
+  "Isik", :turkish             => "ısik"
+  "IŞIK", :turkish             => "ışık"
+  "İZMI\u{307}R", :turkish     => "izmir"
+  "MİLLÎ", :turkish            => "millî"
 }
 
 test agrees {
@@ -78,15 +83,19 @@ test agrees {
 }
 
 test add_accents {
-  "Esta", "está"                => "Está"
-  "LODZ", "łódź"                => "ŁÓDŹ"
-  "compan\u{303}ia", "compañía" => "compan\u{303}ía"
-  "pèche", "pêché"              => "pèché"
-  "Oro", "ọ\u{300}rọ\u{300}"    => "Ọ\u{300}rọ\u{300}"
-  "Isik", "ışık"                => "Işık"
-  "J", "ǰ"                      => "J\u{30c}"
+  "Esta", "está", :standard                => "Está"
+  "LODZ", "łódź", :standard                => "ŁÓDŹ"
+  "compan\u{303}ia", "compañía", :standard => "compan\u{303}ía"
+  "pèche", "pêché", :standard              => "pèché"
+  "Oro", "ọ\u{300}rọ\u{300}", :standard    => "Ọ\u{300}rọ\u{300}"
+  "Isik", "ışık", :standard                => "Işık"
+  "J", "ǰ", :standard                      => "J\u{30c}"
+  "IZMIR", "izmir", :standard              => "IZMIR"
+  "IZMIR", "izmir", :turkish               => "İZMİR"
+  "Isik", "ışık", :turkish                 => "Işık"
+  "MILLI", "millî", :turkish               => "MİLLÎ"
 }
 
-test "adding accents changes nothing else" (typed: Text, wanted: Text) {
-  expect strip(add_accents(typed, wanted)) == strip(typed)
+test "adding accents changes nothing else" (typed: Text, wanted: Text, capitals: Capitals) {
+  expect strip(add_accents(typed, wanted, capitals)) == strip(typed)
 }

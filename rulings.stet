@@ -26,15 +26,15 @@ spec fn Model.token_rulings(self, text: Str, sentence: [Token], at: Int) -> [Rul
 
   typed = text.slice(token.start, token.end) else return []
   known = @words.get(token.key) else return @letter_rulings(token, letters.split(typed))
-  rule = word_rule(known, typed, clues.around_word(sentence, at)) else return []
+  rule = word_rule(known, typed, clues.around_word(sentence, at), @capitals) else return []
   [Ruling { start: token.start, end: token.end, rule }]
 }
 
-spec fn word_rule(known: KnownWord, typed: Str, holding: [Clue]) -> Rule? {
+spec fn word_rule(known: KnownWord, typed: Str, holding: [Clue], capitals: Capitals) -> Rule? {
   rule = try known.list.first_match(holding, spelling => letters.agrees(typed, spelling))
 
   // There's nothing to decide about a word that was typed in its only spelling.
-  if known.is_ambiguous or rule.spelling != letters.spelling(typed) { rule } else { none }
+  if known.is_ambiguous or rule.spelling != letters.spelling(typed, capitals) { rule } else { none }
 }
 
 // `typed` is the first letters of the token, which is a word that wasn't in the samples.
@@ -42,13 +42,16 @@ spec fn Model.letter_rulings(self, token: Token, typed: [Str]) -> [Ruling] {
   letter = typed.last() else return []
   before = typed[..typed.size - 1]
   earlier = @letter_rulings(token, before)
-  if letters.bare_char(letter) is none { return earlier }
+  c = letters.bare_char(letter) else return earlier
 
   key = token.key.char_list()
   bare = key.get(before.size) else return earlier
   list = @letters.get(bare) else return earlier
   rule = list.first_match(clues.around_letter(key, before.size), _ => true) else return earlier
-  if rule.spelling == "{bare}" { return earlier }
+
+  // A Turkish I already spells ı, so it's a clue for i that would change it.
+  as_typed = if @capitals == :turkish and c == 'I' { 'ı' } else { bare }
+  if rule.spelling == "{as_typed}" { return earlier }
 
   start = token.start + before.sum(other => other.size)
   earlier + [Ruling { start, end: start + letter.size, rule }]

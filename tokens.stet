@@ -70,8 +70,13 @@ fn Sentences.next_token(edit self) -> Token? {
   Token { start, end: @at, key, is_word }
 }
 
+// I, İ, ı and i all have the key i, so keys are the same with Turkish capitals as without.
 pub fn key_of(word: Str) -> Text {
-  if word.bytes.is_ascii() { word.lower_ascii() } else { letters.strip(letters.spelling(word)) }
+  if word.bytes.is_ascii() {
+    word.lower_ascii()
+  } else {
+    letters.strip(letters.spelling(word, :standard))
+  }
 }
 
 // Well-written samples have typographic quotes, which the typed text probably lacks.

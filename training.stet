@@ -1,7 +1,7 @@
 // Learns decision lists from correctly written samples.
 
 import ./clues
-import ./letters
+import ./letters { Capitals }
 import ./ranking { DecisionList, Tally }
 import ./tokens
 
@@ -12,13 +12,13 @@ pub type KnownWord { pub readonly is_ambiguous: Bool, pub readonly list: Decisio
   // So a word that isn't ambiguous can be decided without looking around it.
   claim @is_ambiguous or every rule in @list.rules { rule.clue == :usual }
 
-pub fn find_spellings(samples: [Text]) -> Spellings {
+pub fn find_spellings(samples: [Text], capitals: Capitals) -> Spellings {
   var spellings = Map<Text, Set<Text>>()
   for sample in samples {
     for sentence in tokens.sentences(sample) {
       for token in sentence {
         if not token.is_word { continue }
-        spelling = letters.spelling(sample[token.start..token.end])
+        spelling = letters.spelling(sample[token.start..token.end], capitals)
         spellings.get_or_insert_by(token.key, () => Set()).add(spelling)
       }
     }
@@ -28,7 +28,11 @@ pub fn find_spellings(samples: [Text]) -> Spellings {
 }
 
 // Context is only gathered for ambiguous words, since it has nothing to say about the others.
-pub fn learn_words(samples: [Text], spellings: Spellings) -> Map<Text, KnownWord> {
+pub fn learn_words(
+  samples: [Text],
+  spellings: Spellings,
+  capitals: Capitals,
+) -> Map<Text, KnownWord> {
   var tallies = Map<Text, Tally>()
   for sample in samples {
     invariant every key, counted in tallies {
@@ -38,7 +42,7 @@ pub fn learn_words(samples: [Text], spellings: Spellings) -> Map<Text, KnownWord
     for sentence in tokens.sentences(sample) {
       for at, token in sentence {
         if not token.is_word { continue }
-        spelling = letters.spelling(sample[token.start..token.end])
+        spelling = letters.spelling(sample[token.start..token.end], capitals)
         edit tally = tallies.get_or_insert_by(token.key, () => Tally.new())
         if spellings[token.key].size > 1 {
           for clue in clues.around_word(sentence, at) { tally.add(clue, spelling) }
@@ -56,11 +60,14 @@ pub fn learn_words(samples: [Text], spellings: Spellings) -> Map<Text, KnownWord
 
 // Returns a list for each bare letter that ever has an accent. A spelling counts once however often
 // it's used, because an unseen word is more like the rare words than the common ones.
-pub fn learn_letters(spellings: Spellings) -> Map<Char, DecisionList> {
+pub fn learn_letters(spellings: Spellings, capitals: Capitals) -> Map<Char, DecisionList> {
   var tallies = Map<Char, Tally>()
   each_letter(spellings, (key, at, letter) => {
     if letter != "{key[at]}" { _ = tallies.get_or_insert_by(key[at], () => Tally.new()) }
   })
+
+  // A Turkish I needs a clue for its dot, even if the samples have no ı.
+  if capitals == :turkish { tallies['i'] = Tally.new() }
 
   each_letter(spellings, (key, at, letter) => {
     edit tally = tallies.get(key[at]) else return

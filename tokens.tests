@@ -81,3 +81,17 @@ test "none of Unicode's quotation marks or closing brackets hides the end of a s
     expect keys("a@x.es.{mark} y") == "<address> . | {keys("{mark} y")}"
   }
 }
+
+test "any of Unicode's quotation marks or opening brackets may come before a path" {
+  root = each("/", "~/", "./", "../")
+  for mark in chars_with("Quotation_Mark") + chars_with("Open_Punctuation") + "<".char_list() {
+    expect keys("{mark}{root}a {mark}{mark}{root}Я.") == "<address> <address> ."
+  }
+}
+
+test "only a letter from a to z makes an address of the dot before it" {
+  for code in 0..0x500 {
+    c = Char(u32(code))
+    expect (keys("X.{c}") == "<address>") == "@abcdefghijklmnopqrstuvwxyz".contains("{c}")
+  }
+}

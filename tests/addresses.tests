@@ -33,3 +33,69 @@ test "a file name or a path in a sample teaches no spelling" {
   expect model.rules("cancion").map(rule => rule.spelling) == ["canción"]
   expect model.rules("musica").is_empty()
 }
+
+// A run of text is made of these. There's one for each kind of character that the rule tells apart.
+table Piece  | text: Str  | is_letter: Bool {
+  small      | "n"        | true
+  capital    | "N"        | true
+  accented   | "ñ"        | true
+  decomposed | "n\u{303}" | true
+  digit      | "7"        | false
+  dot        | "."        | false
+  slash      | "/"        | false
+  tilde      | "~"        | false
+  opener     | "("        | false
+  closer     | ")"        | false
+  invisible  | "\u{ad}"   | false
+}
+
+fn is_address(run: [Piece]) -> Bool {
+  seen = run.filter(piece => piece != :invisible)
+  for at, piece in seen {
+    if piece == :small and seen.get(at - 1) == :dot and seen.get(at - 2) != :dot { return true }
+  }
+
+  start = seen.find_where(piece => piece != :opener) else return false
+  letter = seen.find_where(piece => piece.is_letter) else return false
+  seen[start..letter] is [:slash] | [:tilde, :slash] | [:dot, :slash] | [:dot, :dot, :slash]
+}
+
+// Outside an address or a word with a digit, `model` gives every n a tilde.
+fn expect_kept_if_address(model: Model, run: [Piece]) {
+  text = run.map(piece => piece.text).join("")
+  restored = model.restore("n {text}\nn")
+  if is_address(run) {
+    expect restored.text == "ñ {text}\nñ"
+    expect restored.decisions.size == 2
+
+    // A sample learns just what it would from an e-mail address, with any stop that ends it.
+    last = run.find_last_where(piece => piece is not :dot | :closer | :invisible)
+      else panic("an address has a letter")
+    ending = run[last + 1..].map(piece => piece.text).join("")
+    expect accents.train(["ñ {text} n"]).rules("n") == accents.train(["ñ a@b{ending} n"]).rules("n")
+  } else if not run.has(:digit) {
+    accented = run.map(piece => match piece {
+      :small => "ñ"
+      :capital => "Ñ"
+      else => piece.text
+    })
+
+    expect restored.text == "ñ {accented.join("")}\nñ"
+  }
+}
+
+test "every short run of text is left alone if it's an address, and restored if it isn't" {
+  set_time_limit(120s)
+  model = accents.train(["ñ"])
+  choices = Piece.all.size
+
+  // The invisible piece makes these cover the shorter runs too.
+  for number in 0..choices.pow(5) {
+    expect_kept_if_address(
+      model,
+      List.filled_by(5, at => Piece.all[number / choices.pow(at) % choices]),
+    )
+  }
+}
+
+test "the same goes for longer runs of text" (run: List<Piece>) { expect_kept_if_address(accents.train(["ñ"]), run) }

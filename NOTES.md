@@ -1,7 +1,6 @@
 # Notes
 
 ## Open questions about the spec
-- **Should a bare domain, a file name or a path be left alone?** Here it isn't, so "camion.es" becomes "camión.es" and "cancion.mp3" becomes "canción.mp3", which breaks them. The alternative is to leave alone anything with a dot or a slash between letters, but then "llego.Esta" and "el/ella" would get no accents.
 - **Should words in capitals be treated differently?** Here they aren't, though Greek leaves their accents off and other languages often do. So "ΚΟΣΜΟΣ" gains an accent, and in a sample it counts against "κόσμος". The alternative is to learn nothing from such words, or to leave them as typed.
 
 ## Rules that must always hold
@@ -11,6 +10,7 @@ These hold with Turkish capitals and without.
 3. The strongest clue that matches decides.
 4. A word stays as I typed it if that clue is below my threshold.
 5. Every change is reported, with its clue and that clue's strength.
+6. An address comes back exactly as I typed it.
 
 ## Other rules
 - An accent is any mark from U+0300 to U+036F, whether it follows its letter or is composed with it, and also what sets ł, đ, ø, ħ, ŧ and ı apart from l, d, o, h, t and i. So ñ, ç and Cyrillic й are accented letters, and ß, æ and œ aren't.
@@ -18,6 +18,7 @@ These hold with Turkish capitals and without.
 - Each letter of an unseen word has its own deciding clue, and meets the threshold by itself. So such a word can gain one accent and not another.
 - Context stops at `.`, `!`, `?` and `…`, and at the end of a sample. A line break is just a space.
 - Those marks don't stop it inside an address, but they do at the end of one, even before a closing quote or bracket.
+- An accented letter isn't one from a to z, even if its accent is combining, so "llegó.él" isn't an address. A path's first letter may be of any script or case, and the quotes before it are Unicode's, which don't include the backtick.
 - An apostrophe or a hyphen separates words. In a clue, typographic quotes and apostrophes count as `"` and `'`. No other mark counts as its plain form, so a clue learned beside ¿, … or — doesn't match text that leaves it out or has ... or - for it.
 - An invisible character, such as a soft hyphen or a byte order mark, is kept and has no effect on any clue. A decision covers those that follow its letters. A zero-width space separates words.
 - With Turkish capitals, only a bare I is the capital of ı, so Î is still the capital of î. An I of an unseen word whose clue is for ı is right as typed, and isn't reported.

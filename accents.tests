@@ -40,12 +40,12 @@ fn clues_of(word: Str, sample: Str) -> List<Clue> {
 test "context stops at the end of a sentence" {
   stop = each(".", "!", "?", "…")
   gap = each(" ", "")
-  learned = clues_of("esta", "uno{stop}{gap}está{stop}{gap}dos esta")
+  learned = clues_of("esta", "uno{stop}{gap}Está{stop}{gap}Dos esta")
   expect learned.has(:previous_words("<start>", "<start>"))
   expect learned.has(:next_words(stop, "<end>"))
 
   model = train(["está", "y esta y", "o esta o"])
-  expect model.restore("y{stop}{gap}esta o", 0.0).decisions[0].rule.clue
+  expect model.restore("y{stop}{gap}Esta o", 0.0).decisions[0].rule.clue
     == :previous_word("<start>")
 }
 

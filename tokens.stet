@@ -115,11 +115,38 @@ fn run_end(text: Str, start: Size, is_part: fn(Char) -> Bool) -> Size {
   end
 }
 
-// An accent would break a web or e-mail address.
+// An accent would break a web or e-mail address, a domain, a file name or a path.
 fn is_address(chunk: Str) -> Bool {
   chunk.has('@')
     or chunk.contains("://")
-    or (chunk.has('.') and chunk.lower_ascii().contains("www."))
+    or (chunk.has('.') and (chunk.lower_ascii().contains("www.") or has_extension(chunk)))
+    or (chunk.has('/') and is_path(chunk))
+}
+
+// Whether there's a lone dot before a letter from a to z, as in "camion.es" or "cancion.mp3".
+fn has_extension(chunk: Str) -> Bool {
+  for at, byte in chunk.bytes {
+    if byte != '.' or chunk.get(at - 1) == '.' { continue }
+
+    // An é isn't such a letter, whether its accent is composed or combining.
+    var rest = chunk[at + 1..]
+    if rest.next_char() is some('a'..='z') and not starts_where(rest, letters.is_accent) {
+      return true
+    }
+  }
+
+  false
+}
+
+fn is_path(chunk: Str) -> Bool {
+  (_, path) = unicode.split_prefix_where(chunk, is_opener)
+  (root, rest) = path.cut('/')
+  root is "" | "~" | "." | ".." and rest is some(name) and starts_where(name, is_letter)
+}
+
+fn starts_where(text: Str, is_wanted: fn(Char) -> Bool) -> Bool {
+  var rest = text
+  rest.next_char() is some(first) and is_wanted(first)
 }
 
 // An address fills its chunk, unless a sentence ends there, as in "(see www.example.com.)".
@@ -127,6 +154,10 @@ fn address_size(chunk: Str) -> Size {
   (address, _) =
     unicode.split_suffix_where(chunk, c => is_stop("{c}") or is_closer(c) or is_invisible(c))
   run_end(chunk, address.size, c => not is_stop("{c}"))
+}
+
+fn is_opener(c: Char) -> Bool {
+  plain_quote("{c}") is "\"" | "'" | "<" or unicode.category(c) == :open_punctuation
 }
 
 fn is_closer(c: Char) -> Bool {

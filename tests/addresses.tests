@@ -98,4 +98,6 @@ test "every short run of text is left alone if it's an address, and restored if 
   }
 }
 
-test "the same goes for longer runs of text" (run: List<Piece>) { expect_kept_if_address(accents.train(["ñ"]), run) }
+test "the same goes for longer runs of text" (run: List<Piece>) {
+  expect_kept_if_address(accents.train(["ñ"]), run)
+}

@@ -24,6 +24,12 @@ test "every letter of a long word is learned from and restored" {
   expect restored.decisions.last()?.rule.cases == times
 }
 
+// This sets no time limit, for the same reason as the last test.
+test "an address may begin with very many dots or brackets" {
+  typed = each("(", "..N", "(/").repeat(times) + "/n.n"
+  expect accents.train(["ñ"]).restore("{typed} n").text == "{typed} ñ"
+}
+
 // Text from the web may have "Zalgo" letters, each with its own heap of accents.
 fn heap(number: Int) -> Text {
   Text.from_chars([0, 1, 2].map(place => Char(u32(0x300 + number / 50.pow(place) % 50))))

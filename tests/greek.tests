@@ -1,6 +1,7 @@
 // Tries Greek words in capitals, which are written without their accents.
 
-import accents { Restored }
+import accents { Capitals, Restored }
+import unicode
 
 test "a Greek word in capitals stays as typed, and teaches no spelling" {
   model = accents.train(["ΚΟΣΜΟΣ ΚΟΣΜΟΣ κόσμος ή"])
@@ -29,4 +30,34 @@ test "it's still a neighbor in another word's clues" {
 
 test "it doesn't get a missing diaeresis either" {
   expect accents.train(["προϊόν"]).restore("ΠΡΟΙΟΝ") == Restored { text: "ΠΡΟΙΟΝ", decisions: [] }
+}
+
+// Whether Unicode takes this apart into one of the 24 capitals and any accents.
+fn is_greek_capital(c: Char) -> Bool {
+  parts = unicode.nfd("{c}").char_list()
+  is_ohm_sign = c == '\u{2126}'
+  "ΑΒΓΔΕΖΗΘΙΚΛΜΝΞΟΠΡΣΤΥΦΧΨΩ".contains("{parts[0]}") and not is_ohm_sign
+}
+
+test "every Greek capital, and no other letter, makes a word that's left alone" {
+  set_time_limit(120s)
+  model = accents.train(["ά"], each(Capitals.all))
+  for code in 0..=0x10_ffff {
+    c = Char.of(u32(code)) else continue
+    if not unicode.is_letter(c) { continue }
+
+    if is_greek_capital(c) {
+      typed = "Α{c} {c}Α\u{ad} Α\u{ad}{unicode.nfd("{c}")}Α"
+      expect model.restore(typed, 0.0) == Restored { text: typed, decisions: [] }
+      expect accents.train([typed, "ΆΆ{c}"]).restore("α α{c}", 0.0).decisions.is_empty()
+    } else {
+      expect model.restore("Α{c}").text.starts_with("Ά")
+      expect model.restore("{c}Α").text.ends_with("Ά")
+    }
+  }
+}
+
+test "a single capital is one letter, whatever accents or invisible characters follow it" {
+  sample = each("Ή", "Η\u{301}", "Η\u{ad}\u{301}\u{ad}")
+  expect accents.train([sample]).restore("Η Η\u{ad} η").text == "Ή Ή\u{ad} ή"
 }

@@ -37,6 +37,8 @@ table bare_letter(c: Char) -> Char {
   'Ñ'  => 'N'
   'ı'  => 'i'
   'İ'  => 'I'
+  'ή'  => 'η'
+  'Ή'  => 'Η'
   else => c
 }
 
@@ -60,6 +62,10 @@ fn in_case_of(typed: Str, spelling: Str, capitals: Capitals) -> Text {
   Text.from_chars(written)
 }
 
+fn is_greek_in_capitals(word: Str) -> Bool {
+  word.char_count() >= 2 and bare(word).chars.all(c => c is 'Α'..='Ω')
+}
+
 // What `train` is given, with each sample as a list of words.
 data Training { samples: List<List<Text>>, capitals: Capitals = :standard }
 
@@ -76,8 +82,9 @@ fn neighbor(words: [Text], at: Int, other: Int) -> Text {
 }
 
 fn endings(word: Str) -> List<Text> {
-  if not word[0].is_letter() { return [] }
-  [1, 2, 3].filter(size => size < word.size).map(size => copy word.last_bytes(size))
+  chars = word.char_list()
+  if not unicode.is_letter(chars[0]) { return [] }
+  [1, 2, 3].filter(size => size < chars.size).map(size => Text.from_chars(chars.last_items(size)))
 }
 
 // The clues are in the order in which they win ties.
@@ -95,12 +102,14 @@ fn word_clues(words: [Text], at: Int) -> List<Clue> {
 
 // These are in that order too.
 fn letter_clues(word: Str, at: Int) -> List<Clue> {
-  padded = "#{key(word)}#"
+  padded = "#{key(word)}#".char_list()
   var clues = List<Clue>()
   for size in 0..=4 {
     for back in 0..=size {
-      before = padded.slice(at + 1 - back, at + 1) else continue
-      after = padded.slice(at + 2, at + 2 + size - back) else continue
+      (start, end) = (at + 1 - back, at + 2 + size - back)
+      if start < 0 or end > padded.size { continue }
+      before = Text.from_chars(padded[start..at + 1])
+      after = Text.from_chars(padded[at + 2..end])
       clues.push(:letters(before, after))
     }
   }
@@ -112,7 +121,7 @@ fn word_places(training: Training, typed: Str) -> List<Place> {
   var places = List<Place>()
   for sample in training.samples {
     for at, word in sample {
-      if key(word) == key(typed) {
+      if key(word) == key(typed) and not is_greek_in_capitals(word) {
         written = small(word, training.capitals)
         places.push(Place { written, clues: word_clues(sample, at) })
       }
@@ -124,7 +133,7 @@ fn word_places(training: Training, typed: Str) -> List<Place> {
 
 fn letter_places(training: Training, letter: Str) -> List<Place> {
   var places = List<Place>()
-  words = training.samples.flat_map(sample => sample)
+  words = training.samples.flat_map(sample => sample.filter(word => not is_greek_in_capitals(word)))
   for word in Set.of(words.map(written => small(written, training.capitals))) {
     for at, c in word.char_list() {
       if bare("{c}") == key(letter) {
@@ -202,7 +211,9 @@ fn restore_word(
   capitals = training.capitals
   var start = words[..at].sum(word => word.size + 1)
   places = word_places(training, typed)
-  if places.any(place => place.written != places[0].written) {
+  if is_greek_in_capitals(typed) {
+    restored.text.add(typed)
+  } else if places.any(place => place.written != places[0].written) {
     rule = strongest(places, word_clues(words, at), typed)
     settle(edit restored, start, typed, rule, threshold, capitals)
   } else if not places.is_empty() {
@@ -304,6 +315,14 @@ test "they agree on capitals, Turkish or not, whichever forms of i the samples h
     for capitals in Capitals.all {
       expect_agreement(Training { samples, capitals }, typed, rng.float())
     }
+  }
+}
+
+test "they agree on Greek words in capitals, and on the words beside them" (seed: u32) {
+  var rng = random.new(seed)
+  for alphabet in ["ηήΗΉ", "ηήΗΗΉΝN"] {
+    samples: List<List<Text>> = [words_from(edit rng, 30, alphabet)]
+    expect_agreement(Training { samples }, words_from(edit rng, 20, alphabet), rng.float())
   }
 }
 

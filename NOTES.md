@@ -1,7 +1,7 @@
 # Notes
 
 ## Open questions about the spec
-- **Should words in capitals be treated differently?** Here they aren't, though Greek leaves their accents off and other languages often do. So "ΚΟΣΜΟΣ" gains an accent, and in a sample it counts against "κόσμος". The alternative is to learn nothing from such words, or to leave them as typed.
+None.
 
 ## Rules that must always hold
 These hold with Turkish capitals and without.
@@ -10,7 +10,7 @@ These hold with Turkish capitals and without.
 3. The strongest clue that matches decides.
 4. A word stays as I typed it if that clue is below my threshold.
 5. Every change is reported, with its clue and that clue's strength.
-6. An address comes back exactly as I typed it.
+6. An address, or a Greek word in capitals, comes back exactly as I typed it.
 
 ## Other rules
 - An accent is any mark from U+0300 to U+036F, whether it follows its letter or is composed with it, and also what sets ł, đ, ø, ħ, ŧ and ı apart from l, d, o, h, t and i. So ñ, ç and Cyrillic й are accented letters, and ß, æ and œ aren't.

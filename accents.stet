@@ -81,7 +81,7 @@ pub fn Model.restore(self, text: Str, threshold: Strength = default_threshold) -
     for at, token in sentence {
       invariant identical(followed(made), earlier + @rulings_before(text, sentence, at))
 
-      if not token.is_word { continue }
+      if token.kind != :word { continue }
       if @words.get(token.key) is some(known) {
         if decide_word(known, text, sentence, at, threshold, @capitals) is some(decision) {
           made.push(decision)

@@ -133,9 +133,11 @@ test "an address is left alone whatever its case" {
 test "a Greek word that ends in sigma is the same word in capitals" {
   model = train(["ο κόσμος", "ουρανός καιρός"])
   expect model.rules("ΚΟΣΜΟΣ") == model.rules("κοσμος")
-  expect model.restore("ΚΟΣΜΟΣ").text == "ΚΌΣΜΟΣ"
-  expect train(["ΚΌΣΜΟΣ"]).rules("κοσμος").map(rule => rule.spelling) == ["κόσμος"]
-  expect train(["καιρός ο"]).restore("ΛΑΟΣ").changes().map(change => change.rule.clue)
+
+  // These have one small letter, or they would be left alone.
+  expect model.restore("κΟΣΜΟΣ").text == "κΌΣΜΟΣ"
+  expect train(["κΌΣΜΟΣ"]).rules("κοσμος").map(rule => rule.spelling) == ["κόσμος"]
+  expect train(["καιρός ο"]).restore("λΑΟΣ").changes().map(change => change.rule.clue)
     == [:letters("", "ς")]
 }
 

@@ -77,7 +77,7 @@ fn key_at(sentence: [Token], at: Int) -> Text {
 // An ending is never the whole word, which is a clue of its own.
 fn endings_at(sentence: [Token], at: Int) -> List<Text> {
   token = sentence.get(at) else return []
-  if not token.is_word { return [] }
+  if token.kind is not :word | :greek_in_capitals { return [] }
 
   chars = token.key.char_list()
   var endings = List<Text>()

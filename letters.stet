@@ -112,6 +112,12 @@ pub fn bare_char(letter: Str) -> Char? {
   if rest.chars.all(is_invisible) and base(c) == c and not is_accent(c) { c } else { none }
 }
 
+// Whether the word has two or more letters, and each is a Greek capital, with accents or without.
+pub fn is_greek_in_capitals(word: Str) -> Bool {
+  word.chars.all(c => base(c) is 'Α'..='Ω' or is_accent(c) or is_invisible(c))
+    and split(word).size >= 2
+}
+
 // Returns what's visible of the word, in lower case and with its accents composed, which is how
 // spellings are compared.
 pub fn spelling(word: Str, capitals: Capitals) -> Text {

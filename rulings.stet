@@ -22,7 +22,7 @@ spec fn Model.rulings_before(self, text: Str, sentence: [Token], end: Int) -> [R
 
 spec fn Model.token_rulings(self, text: Str, sentence: [Token], at: Int) -> [Ruling] {
   token = sentence.get(at) else return []
-  if not token.is_word { return [] }
+  if token.kind != :word { return [] }
 
   typed = text.slice(token.start, token.end) else return []
   known = @words.get(token.key) else return @letter_rulings(token, letters.split(typed))

@@ -3,9 +3,13 @@
 import unicode
 import ./letters { is_invisible }
 
+// Only a `word` is learned from or restored. Greek leaves the accent off a word in capitals, so one
+// of those only serves as another word's neighbor.
+pub type Kind = word | greek_in_capitals | other
+
 // `start` and `end` are byte offsets. `key` is how a clue refers to the token. For a word, that's
 // in lower case and has no accents, so that it's the same in a sample as in typed text.
-pub data Token { start: Size, end: Size, key: Text, is_word: Bool }
+pub data Token { start: Size, end: Size, key: Text, kind: Kind }
 
 const number_key = "<number>"
 const address_key = "<address>"
@@ -59,15 +63,19 @@ fn Sentences.next_token(edit self) -> Token? {
     @chunk_end = run_end(@text, start, c => not c.is_space())
     if is_address(letters.visible(@text[start..@chunk_end])) {
       @at = after_first + address_size(@text[after_first..@chunk_end])
-      return Token { start, end: @at, key: address_key, is_word: false }
+      return Token { start, end: @at, key: address_key, kind: :other }
     }
   }
 
   @at = if starts_name(first) { run_end(@text, after_first, continues_name) } else { after_first }
   typed = @text[start..@at]
   key = if unicode.is_digit(first) { copy number_key } else { key_of(plain_quote(typed)) }
-  is_word = is_letter(first) and typed.chars.all(continues_word)
-  Token { start, end: @at, key, is_word }
+  Token { start, end: @at, key, kind: kind_of(typed) }
+}
+
+fn kind_of(token: Str) -> Kind {
+  if not (starts_where(token, is_letter) and token.chars.all(continues_word)) { return :other }
+  if letters.is_greek_in_capitals(token) { :greek_in_capitals } else { :word }
 }
 
 // I, İ, ı and i all have the key i, so keys are the same with Turkish capitals as without.

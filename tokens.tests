@@ -4,7 +4,10 @@ fn keys(text: Str) -> Text {
 
 fn words(text: Str) -> Text {
   all_tokens = sentences(text).list().flat_map(sentence => sentence)
-  all_tokens.filter(token => token.is_word).map(token => text[token.start..token.end]).join(" ")
+  all_tokens
+    .filter(token => token.kind == :word)
+    .map(token => text[token.start..token.end])
+    .join(" ")
 }
 
 test keys {

@@ -17,7 +17,7 @@ pub fn find_spellings(samples: [Text], capitals: Capitals) -> Spellings {
   for sample in samples {
     for sentence in tokens.sentences(sample) {
       for token in sentence {
-        if not token.is_word { continue }
+        if token.kind != :word { continue }
         spelling = letters.spelling(sample[token.start..token.end], capitals)
         spellings.get_or_insert_by(token.key, () => Set()).add(spelling)
       }
@@ -41,7 +41,7 @@ pub fn learn_words(
 
     for sentence in tokens.sentences(sample) {
       for at, token in sentence {
-        if not token.is_word { continue }
+        if token.kind != :word { continue }
         spelling = letters.spelling(sample[token.start..token.end], capitals)
         edit tally = tallies.get_or_insert_by(token.key, () => Tally.new())
         if spellings[token.key].size > 1 {

@@ -69,7 +69,7 @@ fn riddled(text: Str, hidden: Str) -> Text {
 const full_sample = "Él está. Ve el camión (www.x.es.) Él ve esta. Ο κόσμος"
 
 const full_typed =
-  "El esta. Ve WWW.camion.es y ftp://camion.) El CAMIO\u{301}N, nacion2 nacion ΚΟΣΜΟΣ"
+  "El esta. Ve WWW.camion.es y ftp://camion.) El CAMIO\u{301}N, nacion2 nacion ΚΟΣΜΟΣ κΟΣΜΟΣ"
 
 test "that goes for each character that Unicode says to ignore" {
   set_time_limit(120s)

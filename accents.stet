@@ -2,7 +2,7 @@
 
 pub module
 
-part rulings
+part rulings, proofs/rulings
 
 import ./clues
 import ./decisions
@@ -71,6 +71,13 @@ pub fn Model.restore(self, text: Str, threshold: Strength = default_threshold) -
 
   // No word or letter is skipped, and each is decided by the strongest clue that matches it.
   claim identical(followed(result.decisions), due)
+
+  // No decision touches an address, a Greek word in capitals or any other token that's left alone.
+  claim every token in tokens.sentences(text).tokens() {
+    if token.kind != :word { avoid(followed(result.decisions), token) }
+  } by {
+    rulings_avoid(self, text, token)
+  }
 
   var made = List<Decision>()
   for sentence in tokens.sentences(text) {

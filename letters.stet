@@ -90,6 +90,7 @@ pub fn strip(text: Str) -> Text {
 // Splits a word into its letters.
 pub fn split(word: Str) -> List<Str> {
   claim joined(result) == word.bytes
+  claim result.sum(letter => letter.size) == word.size
 
   var found = List<Str>(), start = 0
   for (at, c) in unicode.char_indices(word) {

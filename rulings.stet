@@ -39,6 +39,10 @@ spec fn word_rule(known: KnownWord, typed: Str, holding: [Clue], capitals: Capit
 
 // `typed` is the first letters of the token, which is a word that wasn't in the samples.
 spec fn Model.letter_rulings(self, token: Token, typed: [Str]) -> [Ruling] {
+  claim every ruling in result {
+    token.start <= ruling.start and ruling.end <= token.start + typed.sum(other => other.size)
+  }
+
   letter = typed.last() else return []
   before = typed[..typed.size - 1]
   earlier = @letter_rulings(token, before)
@@ -55,4 +59,8 @@ spec fn Model.letter_rulings(self, token: Token, typed: [Str]) -> [Ruling] {
 
   start = token.start + before.sum(other => other.size)
   earlier + [Ruling { start, end: start + letter.size, rule }]
+}
+
+spec fn avoid(rulings: [Ruling], token: Token) -> Bool {
+  every ruling in rulings { ruling.end <= token.start or token.end <= ruling.start }
 }

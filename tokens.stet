@@ -192,13 +192,20 @@ fn is_mark(c: Char) -> Bool {
 
 pub spec fn Sentences.remaining(self) -> [[Token]] {
   claim every sentence in result { sentence.size <= Size.max_items() }
+  claim every sentence in result {
+    every token in sentence { @tokens().has(token) }
+  }
 
   in_sentences(@tokens())
 }
 
-spec fn Sentences.tokens(self) -> [Token] {
+pub spec fn Sentences.tokens(self) -> [Token] {
   decreases @text.size - @at
   claim result.size <= max(0, @text.size - @at)
+  claim every found in result { @at <= found.start }
+  claim every i in 0..result.size {
+    every j in 0..i { result[j].end <= result[i].start }
+  }
 
   (token, rest) = @stepped() else return []
   [token] + rest.tokens()
@@ -216,6 +223,9 @@ spec fn ends_sentence(token: Token) -> Bool { token.key is "." | "!" | "?" | "â€
 spec fn in_sentences(tokens: [Token]) -> [[Token]] {
   decreases tokens.size
   claim every sentence in result { sentence.size <= tokens.size }
+  claim every sentence in result {
+    every token in sentence { tokens.has(token) }
+  }
 
   if tokens.size == 0 { return [] }
   last = tokens.find_where(token => ends_sentence(token)) else return [tokens]

@@ -1,0 +1,40 @@
+// Lemmas that show that no ruling touches a token that's left alone.
+
+part of accents
+
+proof fn rulings_avoid(model: Model, text: Str, kept: Token) {
+  claim if tokens.sentences(text).tokens().has(kept) and kept.kind != :word {
+    avoid(model.rulings(text, tokens.sentences(text).remaining()), kept)
+  }
+
+  if tokens.sentences(text).tokens().has(kept) and kept.kind != :word {
+    prove words_avoid(tokens.sentences(text).tokens(), kept)
+    sentences_avoid(model, text, tokens.sentences(text).remaining(), kept)
+  }
+}
+
+spec fn words_avoid(sentence: [Token], kept: Token) -> Bool {
+  every token in sentence {
+    if token.kind == :word { token.end <= kept.start or kept.end <= token.start }
+  }
+}
+
+proof fn sentences_avoid(model: Model, text: Str, sentences: [[Token]], kept: Token) {
+  require every sentence in sentences { words_avoid(sentence, kept) }
+  claim avoid(model.rulings(text, sentences), kept)
+
+  if sentences.size > 0 and sentences[0].size <= Size.max_items() {
+    sentence_avoids(model, text, sentences[0], sentences[0].size, kept)
+    sentences_avoid(model, text, sentences[1..], kept)
+  }
+}
+
+proof fn sentence_avoids(model: Model, text: Str, sentence: [Token], end: Int, kept: Token) {
+  require words_avoid(sentence, kept)
+  claim avoid(model.rulings_before(text, sentence, end), kept)
+
+  if end > 0 {
+    sentence_avoids(model, text, sentence, end - 1, kept)
+    prove avoid(model.token_rulings(text, sentence, end - 1), kept)
+  }
+}

@@ -8,7 +8,6 @@ proof fn rulings_avoid(model: Model, text: Str, kept: Token) {
   }
 
   if tokens.sentences(text).tokens().has(kept) and kept.kind != :word {
-    prove words_avoid(tokens.sentences(text).tokens(), kept)
     sentences_avoid(model, text, tokens.sentences(text).remaining(), kept)
   }
 }
@@ -33,8 +32,5 @@ proof fn sentence_avoids(model: Model, text: Str, sentence: [Token], end: Int, k
   require words_avoid(sentence, kept)
   claim avoid(model.rulings_before(text, sentence, end), kept)
 
-  if end > 0 {
-    sentence_avoids(model, text, sentence, end - 1, kept)
-    prove avoid(model.token_rulings(text, sentence, end - 1), kept)
-  }
+  if end > 0 { sentence_avoids(model, text, sentence, end - 1, kept) }
 }

@@ -11,6 +11,10 @@ These hold with Turkish capitals and without.
 4. A word stays as I typed it if that clue is below my threshold.
 5. Every change is reported, with its clue and that clue's strength.
 6. An address, or a Greek word in capitals, comes back exactly as I typed it.
+7. However a model came about, by any run of training, teaching, saving and loading, it answers alike with one trained at once on the same samples. That means the same text and decisions, field for field, for every text and threshold, and the same ambiguous words and ranked clues, in the same order.
+8. Bad bytes never crash my program, and a damaged model is never used. Bytes that were forged with care may load, but that model keeps rules 1 to 6, and no use of it panics.
+9. A saved model holds none of my samples' addresses, and none of what counts as `<number>`. Swapping one for another of its kind changes no byte.
+10. A model that any release saved loads in every later one.
 
 ## Other rules
 - An accent is any mark from U+0300 to U+036F, whether it follows its letter or is composed with it, and also what sets ł, đ, ø, ħ, ŧ and ı apart from l, d, o, h, t and i. So ñ, ç and Cyrillic й are accented letters, and ß, æ and œ aren't.
@@ -28,3 +32,8 @@ These hold with Turkish capitals and without.
 - A known word whose typed accents agree with no matching clue stays as typed, and isn't reported.
 - Of two equally strong windows of letters, the narrower decides, and then the one that reaches less far back.
 - Letter clues are learned from each distinct spelling once, however often the samples use it.
+- A sample that's taught twice counts twice, apart from its letter clues. Teaching no samples changes nothing.
+- The same samples, in the same order and with the same capitals, are saved as the same bytes, however they were split between training and teaching. Saving a model that was just loaded gives the bytes that it came from.
+- Loading looks at the first eight bytes, then at the version, and then at the rest. So a model that's cut or changed within those eight is refused as not a saved model, and one whose version was raised as a newer format, even if damage did that.
+- Loading takes time and memory in proportion to the bytes given, whatever sizes they claim.
+- On 20 MB of prose, loading a model, and teaching it one more sentence, each take under half as long as training it.

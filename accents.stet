@@ -47,7 +47,7 @@ pub fn Model.ambiguous_words(self) -> List<Text> {
 // The list is empty if the word wasn't in the samples.
 pub fn Model.rules(self, word: Str) -> List<Rule> {
   known = @words.get(tokens.key_of(word)) else return []
-  known.list.rules
+  known.list.ranked()
 }
 
 // `decisions` is in the order of the text. It has every change, each one that the threshold held
@@ -133,12 +133,12 @@ fn decide_word(
   }
 
   claim if known.is_ambiguous and result is some(decision) {
-    known.list.rules.has(decision.rule)
+    known.list.rules().has(decision.rule)
       and holding.has(decision.rule.clue)
       and letters.agrees(word, decision.rule.spelling)
   }
 
-  claim every rule in known.list.rules {
+  claim every rule in known.list.rules() {
     if known.is_ambiguous and holding.has(rule.clue) and letters.agrees(word, rule.spelling) {
       result is some(decision) and decision.rule.strength >= rule.strength
     }

@@ -1,14 +1,14 @@
-fn ranked(seen: [(Clue, Str, Int)]) -> DecisionList {
-  var tally = Tally.new()
+fn list_of(seen: [(Clue, Str, Int)]) -> DecisionList {
+  var list = DecisionList {}
   for (clue, spelling, times) in seen {
-    for _ in 0..times { tally.add(clue, spelling) }
+    for _ in 0..times { list.add(clue, spelling) }
   }
 
-  tally.ranked()
+  list
 }
 
 fn esta() -> DecisionList {
-  ranked([
+  list_of([
     (:usual, "esta", 7),
     (:usual, "está", 5),
     (:next_word("casa"), "esta", 1),
@@ -19,7 +19,8 @@ fn esta() -> DecisionList {
 }
 
 test "clues are ranked by how often they were right, and then by how often they were seen" {
-  lines = esta().rules.map(r => "{r.spelling} {r.clue} {r.hits}/{r.cases} {r.strength.to_fixed(3)}")
+  lines =
+    esta().ranked().map(r => "{r.spelling} {r.clue} {r.hits}/{r.cases} {r.strength.to_fixed(3)}")
   expect lines == [
     `está before "en" 4/4 0.976`,
     `esta before "casa" 1/1 0.917`,
@@ -30,19 +31,34 @@ test "clues are ranked by how often they were right, and then by how often they 
 
 test "the strongest clue decides, wherever it comes among those found" {
   list = esta()
-  expect list.strongest([:usual, :next_word("en"), :previous_word("y")], _ => true) == list.rules[0]
-  expect list.strongest([:previous_word("y"), :usual], _ => true) == list.rules[2]
+  expect list.strongest([:usual, :next_word("en"), :previous_word("y")], _ => true)
+    == list.ranked()[0]
+  expect list.strongest([:previous_word("y"), :usual], _ => true) == list.ranked()[2]
   expect list.strongest([:next_word("tarde")], _ => true) is none
 }
 
 test "a clue for a spelling that isn't allowed is passed over" {
   list = esta()
-  expect list.strongest([:next_word("en"), :usual], spelling => spelling != "está") == list.rules[2]
+  expect list.strongest([:next_word("en"), :usual], spelling => spelling != "está")
+    == list.ranked()[2]
 }
 
 test "of two equally strong clues, the simpler decides" {
-  list = ranked([(:between("y", "en"), "esta", 2), (:next_word("en"), "está", 2)])
+  list = list_of([(:between("y", "en"), "esta", 2), (:next_word("en"), "está", 2)])
   expect list.strongest([:between("y", "en"), :next_word("en")], _ => true)?.spelling == "está"
+}
+
+type Spelling = u8 where it < 4
+
+test "a clue stands for the spelling that's ahead after each new count" (seen: List<Spelling>) {
+  var list = DecisionList {}
+  for at, spelling in seen {
+    list.add(:usual, "{spelling}")
+    so_far = seen[..=at].sorted()
+    leader = so_far.max_by(one => so_far.count(other => other == one)) else panic("there is one")
+    expect list.ranked().map(rule => (rule.spelling, rule.hits, rule.cases))
+      == [("{leader}", so_far.count(other => other == leader), at + 1)]
+  }
 }
 
 // A strength is (hits + 0.1) / (cases + 0.2). This is that fraction in whole numbers.

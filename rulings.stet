@@ -31,7 +31,7 @@ spec fn Model.token_rulings(self, text: Str, sentence: [Token], at: Int) -> [Rul
 }
 
 spec fn word_rule(known: KnownWord, typed: Str, holding: [Clue], capitals: Capitals) -> Rule? {
-  rule = try known.list.first_match(holding, spelling => letters.agrees(typed, spelling))
+  rule = try known.list.best_match(holding, spelling => letters.agrees(typed, spelling))
 
   // There's nothing to decide about a word that was typed in its only spelling.
   if known.is_ambiguous or rule.spelling != letters.spelling(typed, capitals) { rule } else { none }
@@ -51,7 +51,7 @@ spec fn Model.letter_rulings(self, token: Token, typed: [Str]) -> [Ruling] {
   key = token.key.char_list()
   bare = key.get(before.size) else return earlier
   list = @letters.get(bare) else return earlier
-  rule = list.first_match(clues.around_letter(key, before.size), _ => true) else return earlier
+  rule = list.best_match(clues.around_letter(key, before.size), _ => true) else return earlier
 
   // A Turkish I already spells ı, so it's a clue for i that would change it.
   as_typed = if @capitals == :turkish and c == 'I' { 'ı' } else { bare }

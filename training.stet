@@ -2,7 +2,7 @@
 
 import ./clues
 import ./letters { Capitals }
-import ./ranking { DecisionList, Tally }
+import ./ranking { DecisionList }
 import ./tokens
 
 // The spellings that the samples have for each word, by the word's key.
@@ -10,7 +10,7 @@ pub type Spellings = Map<Text, Set<Text>>
 
 pub type KnownWord { pub readonly is_ambiguous: Bool, pub readonly list: DecisionList }
   // So a word that isn't ambiguous can be decided without looking around it.
-  claim @is_ambiguous or every rule in @list.rules { rule.clue == :usual }
+  claim @is_ambiguous or @list.has_no_context()
 
 pub fn find_spellings(samples: [Text], capitals: Capitals) -> Spellings {
   var spellings = Map<Text, Set<Text>>()
@@ -33,9 +33,9 @@ pub fn learn_words(
   spellings: Spellings,
   capitals: Capitals,
 ) -> Map<Text, KnownWord> {
-  var tallies = Map<Text, Tally>()
+  var lists = Map<Text, DecisionList>()
   for sample in samples {
-    invariant every key, counted in tallies {
+    invariant every key, counted in lists {
       spellings.get(key) is some(known) and (known.size > 1 or counted.has_no_context())
     }
 
@@ -43,38 +43,38 @@ pub fn learn_words(
       for at, token in sentence {
         if token.kind != :word { continue }
         spelling = letters.spelling(sample[token.start..token.end], capitals)
-        edit tally = tallies.get_or_insert_by(token.key, () => Tally.new())
+        edit list = lists.get_or_insert_by(token.key, () => DecisionList {})
         if spellings[token.key].size > 1 {
-          for clue in clues.around_word(sentence, at) { tally.add(clue, spelling) }
+          for clue in clues.around_word(sentence, at) { list.add(clue, spelling) }
         } else {
-          tally.add(:usual, spelling)
+          list.add(:usual, spelling)
         }
       }
     }
   }
 
-  Map.of_pairs(tallies.map((key, tally) => {
-    (key, KnownWord { is_ambiguous: spellings[key].size > 1, list: tally.ranked() })
+  Map.of_pairs(lists.map((key, list) => {
+    (key, KnownWord { is_ambiguous: spellings[key].size > 1, list })
   }))
 }
 
 // Returns a list for each bare letter that ever has an accent. A spelling counts once however often
 // it's used, because an unseen word is more like the rare words than the common ones.
 pub fn learn_letters(spellings: Spellings, capitals: Capitals) -> Map<Char, DecisionList> {
-  var tallies = Map<Char, Tally>()
+  var lists = Map<Char, DecisionList>()
   each_letter(spellings, (key, at, letter) => {
-    if letter != "{key[at]}" { _ = tallies.get_or_insert_by(key[at], () => Tally.new()) }
+    if letter != "{key[at]}" { _ = lists.get_or_insert_by(key[at], () => DecisionList {}) }
   })
 
   // A Turkish I needs a clue for its dot, even if the samples have no ı.
-  if capitals == :turkish { tallies['i'] = Tally.new() }
+  if capitals == :turkish { lists['i'] = DecisionList {} }
 
   each_letter(spellings, (key, at, letter) => {
-    edit tally = tallies.get(key[at]) else return
-    for clue in clues.around_letter(key, at) { tally.add(clue, letter) }
+    edit list = lists.get(key[at]) else return
+    for clue in clues.around_letter(key, at) { list.add(clue, letter) }
   })
 
-  Map.of_pairs(tallies.map((bare, tally) => (bare, tally.ranked())))
+  lists
 }
 
 // Calls `visit` with a word's key, a position in it, and the letter that a spelling has there.

@@ -10,6 +10,7 @@ import ./letters
 import ./ranking { DecisionList }
 import ./tokens { Token }
 import ./training { KnownWord }
+import ./transcript { Transcript }
 
 pub type Capitals = letters.Capitals
 pub type Clue = clues.Clue
@@ -25,17 +26,29 @@ pub const default_threshold: Strength = 0.75
 pub fn strip(text: Str) -> Text { letters.strip(text) }
 
 // What was learned about one language.
-pub type Model { words: Map<Text, KnownWord>, letters: Map<Char, DecisionList>, capitals: Capitals }
+pub type Model {
+  words: Map<Text, KnownWord>,
+  letters: Map<Char, DecisionList>,
+  capitals: Capitals,
+  transcript: Transcript,
+}
 
 // Learns from correctly written texts. Each may be anything from a sentence to a book.
 // For Turkish, pass `capitals: :turkish`, which the model then restores with too.
 pub fn train(samples: [Text], capitals: Capitals = :standard) -> Model {
-  spellings = training.find_spellings(samples, capitals)
-  Model {
-    words: training.learn_words(samples, spellings, capitals),
-    letters: training.learn_letters(spellings, capitals),
-    capitals,
-  }
+  var model = Model { words: Map(), letters: Map(), capitals, transcript: Transcript {} }
+  model.teach(samples)
+  model
+}
+
+// Learns from more texts. The model then answers as if it had been trained at once on its old
+// samples followed by these.
+pub fn Model.teach(edit self, samples: [Text]) {
+  start = training.Start { entry: @transcript.entries.size, sentence: @transcript.sentences.size }
+  for sample in samples { @transcript.record(sample, @capitals) }
+
+  training.learn_words(edit @words, @transcript, start)
+  training.learn_letters(edit @letters, @transcript, start, @capitals)
 }
 
 // Returns the words that the samples spell in more than one way, in order and without accents.

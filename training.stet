@@ -1,88 +1,101 @@
-// Learns decision lists from correctly written samples.
+// Learns decision lists from correctly written samples. Each function adds what's new in a
+// transcript to lists that already have the rest of it.
 
 import ./clues
 import ./letters { Capitals }
 import ./ranking { DecisionList }
-import ./tokens
-
-// The spellings that the samples have for each word, by the word's key.
-pub type Spellings = Map<Text, Set<Text>>
+import ./transcript { Transcript }
 
 pub type KnownWord { pub readonly is_ambiguous: Bool, pub readonly list: DecisionList }
   // So a word that isn't ambiguous can be decided without looking around it.
   claim @is_ambiguous or @list.has_no_context()
 
-pub fn find_spellings(samples: [Text], capitals: Capitals) -> Spellings {
-  var spellings = Map<Text, Set<Text>>()
-  for sample in samples {
-    for sentence in tokens.sentences(sample) {
-      for token in sentence {
-        if token.kind != :word { continue }
-        spelling = letters.spelling(sample[token.start..token.end], capitals)
-        spellings.get_or_insert_by(token.key, () => Set()).add(spelling)
-      }
+// Where the part of a transcript that hasn't been learned begins.
+pub data Start { entry: Size, sentence: Size }
+
+// Context is only gathered for ambiguous words, since it has nothing to say about the others. So a
+// word that has just gained its second spelling is counted again, from the first sentence on.
+pub fn learn_words(edit words: Map<Text, KnownWord>, transcript: Transcript, start: Start) {
+  var newly_ambiguous = Set<Text>()
+  transcript.each_word(start.entry, word => {
+    if not words.has(word.key) {
+      words[word.key] = KnownWord { is_ambiguous: false, list: DecisionList {} }
+    } else if not words[word.key].is_ambiguous {
+      words[word.key] = KnownWord { is_ambiguous: true, list: DecisionList {} }
+      newly_ambiguous.add(word.key)
     }
-  }
-
-  spellings
-}
-
-// Context is only gathered for ambiguous words, since it has nothing to say about the others.
-pub fn learn_words(
-  samples: [Text],
-  spellings: Spellings,
-  capitals: Capitals,
-) -> Map<Text, KnownWord> {
-  var lists = Map<Text, DecisionList>()
-  for sample in samples {
-    invariant every key, counted in lists {
-      spellings.get(key) is some(known) and (known.size > 1 or counted.has_no_context())
-    }
-
-    for sentence in tokens.sentences(sample) {
-      for at, token in sentence {
-        if token.kind != :word { continue }
-        spelling = letters.spelling(sample[token.start..token.end], capitals)
-        edit list = lists.get_or_insert_by(token.key, () => DecisionList {})
-        if spellings[token.key].size > 1 {
-          for clue in clues.around_word(sentence, at) { list.add(clue, spelling) }
-        } else {
-          list.add(:usual, spelling)
-        }
-      }
-    }
-  }
-
-  Map.of_pairs(lists.map((key, list) => {
-    (key, KnownWord { is_ambiguous: spellings[key].size > 1, list })
-  }))
-}
-
-// Returns a list for each bare letter that ever has an accent. A spelling counts once however often
-// it's used, because an unseen word is more like the rare words than the common ones.
-pub fn learn_letters(spellings: Spellings, capitals: Capitals) -> Map<Char, DecisionList> {
-  var lists = Map<Char, DecisionList>()
-  each_letter(spellings, (key, at, letter) => {
-    if letter != "{key[at]}" { _ = lists.get_or_insert_by(key[at], () => DecisionList {}) }
   })
 
-  // A Turkish I needs a clue for its dot, even if the samples have no ı.
-  if capitals == :turkish { lists['i'] = DecisionList {} }
+  if not newly_ambiguous.is_empty() {
+    is_due = transcript.entries.map(entry => newly_ambiguous.has(entry.key))
+    for sentence in transcript.sentences[..start.sentence] {
+      count_words(edit words, transcript, sentence, position => is_due[position])
+    }
+  }
 
-  each_letter(spellings, (key, at, letter) => {
+  for sentence in transcript.sentences[start.sentence..] {
+    count_words(edit words, transcript, sentence, _ => true)
+  }
+}
+
+// Counts those of the sentence's words whose entries are due.
+fn count_words(
+  edit words: Map<Text, KnownWord>,
+  transcript: Transcript,
+  sentence: [Int],
+  is_due: fn(Int) -> Bool,
+) {
+  if not sentence.any(is_due) { return }
+
+  tokens = transcript.tokens_of(sentence)
+  for at, position in sentence {
+    word = transcript.entries.key_at(position)
+    if word.kind != :word or not is_due(position) { continue }
+
+    edit known = words[word.key]
+    if known.is_ambiguous {
+      for clue in clues.around_word(tokens, at) { known.list.add(clue, word.spelling) }
+    } else {
+      known.list.add(:usual, word.spelling)
+    }
+  }
+}
+
+// Keeps a list for each bare letter that ever has an accent, so one that has just gained its first
+// is counted in the old words too. A spelling counts once however often it's used, because an
+// unseen word is more like the rare words than the common ones.
+pub fn learn_letters(
+  edit lists: Map<Char, DecisionList>,
+  transcript: Transcript,
+  start: Start,
+  capitals: Capitals,
+) {
+  // A Turkish I needs a clue for its dot, even if the samples have no ı.
+  var fresh = Map<Char, DecisionList>()
+  if capitals == :turkish and not lists.has('i') { fresh['i'] = DecisionList {} }
+
+  each_letter(transcript, start.entry, (key, at, letter) => {
+    if letter != "{key[at]}" and not lists.has(key[at]) { fresh[key[at]] = DecisionList {} }
+  })
+
+  count_letters(edit lists, transcript, start.entry)
+  count_letters(edit fresh, transcript, 0)
+  for (bare, list) in fresh.into_list() { lists[bare] = list }
+}
+
+fn count_letters(edit lists: Map<Char, DecisionList>, transcript: Transcript, first: Size) {
+  if lists.is_empty() { return }
+
+  each_letter(transcript, first, (key, at, letter) => {
     edit list = lists.get(key[at]) else return
     for clue in clues.around_letter(key, at) { list.add(clue, letter) }
   })
-
-  lists
 }
 
 // Calls `visit` with a word's key, a position in it, and the letter that a spelling has there.
-fn each_letter(spellings: Spellings, visit: fn([Char], Size, Str)) {
-  for key, known in spellings {
-    chars = key.char_list()
-    for spelling in known {
-      for at, letter in letters.split(spelling) { visit(chars, at, letter) }
-    }
-  }
+fn each_letter(transcript: Transcript, first: Size, visit: fn([Char], Size, Str)) {
+  transcript.each_word(first, word => {
+    key = word.key.char_list()
+    for at, letter in letters.split(word.spelling) { visit(key, at, letter) }
+  })
 }

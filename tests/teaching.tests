@@ -1,0 +1,81 @@
+// Tries teaching a model more samples.
+
+import accents { Capitals, Clue, Model, Outcome, Restored }
+
+// What the ticket says of a decision: its outcome, its clue, and that clue's hits and cases.
+type Reason = (Outcome, Clue, Int, Int)
+
+fn reasons(restored: Restored) -> List<Reason> {
+  restored.decisions.map(made => (made.outcome, made.rule.clue, made.rule.hits, made.rule.cases))
+}
+
+fn taught(take model: Model, sample: Str) -> Model {
+  model.teach([copy sample])
+  model
+}
+
+test "a word that gains a second spelling has context clues from the old samples" {
+  before = accents.train(["Esta casa es grande. Me gusta esta casa."])
+  typed = "Ana esta en esta casa"
+  expect before.restore(typed) == Restored { text: typed, decisions: [] }
+  expect before.ambiguous_words().is_empty()
+
+  model = taught(before, "Ana está en casa.")
+  expect model.ambiguous_words() == ["esta"]
+  expect model.restore(typed).text == "Ana está en esta casa"
+  expect reasons(model.restore(typed))
+    == [(:changed, :previous_word("ana"), 1, 1), (:confirmed, :next_word("casa"), 2, 2)]
+}
+
+test "a letter that gains its first accent has letter clues from the old words" {
+  before = accents.train(["dio vio"])
+  expect before.restore("avion radio") == Restored { text: "avion radio", decisions: [] }
+
+  restored = taught(before, "camión").restore("avion radio")
+  expect restored.text == "avión radio"
+  expect restored.decisions.map(made => (made.start, made.end)) == [(3, 4)]
+  expect reasons(restored) == [(:changed, :letters("", "n"), 1, 1)]
+  expect accents.train(["camión"]).restore("avion radio").text == "avión radió"
+}
+
+test "a sample that's taught twice counts twice, but only once for its letters" {
+  before = accents.train(["canción"])
+  expect before.restore("cancion nacion", 0.95).text == "cancion nacion"
+  expect before.restore("cancion nacion", 0.95).decisions.map(made => made.outcome)
+    == [:too_weak, :too_weak]
+
+  restored = taught(before, "canción").restore("cancion nacion", 0.95)
+  expect restored.text == "canción nacion"
+  expect reasons(restored) == [(:changed, :usual, 2, 2), (:too_weak, :letters("", ""), 1, 1)]
+  expect restored.decisions[1].typed == "o"
+}
+
+test "a model is taught with the capitals that it was trained with" {
+  model = taught(accents.train(["İzmir güzel."], capitals: :turkish), "Işık var.")
+  restored = model.restore("Izmir isik")
+  expect restored.text == "İzmir ışık"
+  expect reasons(restored) == [(:changed, :usual, 1, 1), (:changed, :usual, 1, 1)]
+}
+
+test "context doesn't run from an old sample into a new one" {
+  model = taught(accents.train(["el sol, el mar, para"]), "él canta")
+  stays = model.restore("para el")
+  expect stays.text == "para el"
+  expect reasons(stays) == [(:too_weak, :usual, 2, 3)]
+  expect stays.decisions[0].rule.spelling == "el"
+
+  expect model.restore("el canta").text == "él canta"
+  expect reasons(model.restore("el canta")) == [(:changed, :next_word("canta"), 1, 1)]
+}
+
+test "a model that was trained on nothing can be taught" {
+  before = accents.train([])
+  expect before.restore("nino").text == "nino"
+  expect taught(before, "niño").restore("nino").text == "niño"
+}
+
+test "teaching a copy leaves the original as it was" {
+  original = accents.train(["esta casa"], each(Capitals.all))
+  expect taught(original, "está niño").ambiguous_words() == ["esta"]
+  expect original.restore("esta nino", 0.0).decisions.is_empty()
+}

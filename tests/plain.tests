@@ -2,7 +2,7 @@
 // word, that goes back through the samples and counts. The two have to agree on the text, and on
 // every field of every decision.
 
-import accents { Capitals, Clue, Decision, Outcome, Restored, Rule, Strength }
+import accents { Capitals, Clue, Decision, Model, Outcome, Restored, Rule, Strength }
 import random
 import unicode
 
@@ -154,19 +154,47 @@ fn keeps_accents(typed: Str, spelling: Str) -> Bool {
   true
 }
 
+fn rule_for(places: [Place], clue: Clue) -> Rule? {
+  seen = places.filter(place => place.clues.has(clue)).map(place => place.written).sorted()
+  spelling = try seen.max_by(written => seen.count(other => other == written))
+  hits = seen.count(written => written == spelling)
+  strength = F64(10 * hits + 1) / F64(10 * seen.size + 2)
+  Rule { clue, spelling, strength, hits, cases: seen.size }
+}
+
 fn strongest(places: [Place], clues: [Clue], typed: Str) -> Rule? {
   var best: Rule? = none
   for clue in clues {
-    seen = places.filter(place => place.clues.has(clue)).map(place => place.written).sorted()
-    spelling = seen.max_by(written => seen.count(other => other == written)) else continue
-    hits = seen.count(written => written == spelling)
-    strength = F64(10 * hits + 1) / F64(10 * seen.size + 2)
-    if keeps_accents(typed, spelling) and strength > (best?.strength else 0.0) {
-      best = Rule { clue, spelling, strength, hits, cases: seen.size }
+    rule = rule_for(places, clue) else continue
+    if keeps_accents(typed, rule.spelling) and rule.strength > (best?.strength else 0.0) {
+      best = rule
     }
   }
 
   best
+}
+
+fn tie_order(clue: Clue) -> (Int, Int) {
+  match clue {
+    :usual => (0, 0)
+    :previous_word(_) => (1, 0)
+    :next_word(_) => (2, 0)
+    :previous_ending(ending) => (3, ending.size)
+    :next_ending(ending) => (4, ending.size)
+    :between(_, _) => (5, 0)
+    :previous_words(_, _) => (6, 0)
+    :next_words(_, _) => (7, 0)
+    :letters(_, _) => panic("a word has no such clue")
+  }
+}
+
+// Clues that are still tied stay in the order that the samples have them.
+fn ranked_rules(training: Training, word: Str) -> List<Rule> {
+  places = word_places(training, word)
+  is_ambiguous = places.any(place => place.written != places[0].written)
+  Set.of(places.flat_map(place => place.clues.filter(clue => is_ambiguous or clue == :usual)))
+    .filter_map(clue => rule_for(places, clue))
+    .sorted_by(rule => (-rule.strength, tie_order(rule.clue)))
 }
 
 // Writes what becomes of `typed`, which is at `start` in the input, and reports the rule if any.
@@ -248,6 +276,14 @@ fn unless_for(typed: Str, rule: Rule?) -> Rule? {
   if rule?.spelling == typed { none } else { rule }
 }
 
+// Returns the model as it's trained at once, and as it's taught a sample at a time.
+fn models_of(training: Training) -> List<Model> {
+  samples = training.samples.map(sample => sample.join(" "))
+  var taught = accents.train([], training.capitals)
+  for sample in samples { taught.teach([sample]) }
+  [accents.train(samples, training.capitals), taught]
+}
+
 fn expect_agreement(training: Training, words: [Text], threshold: Strength) {
   var expected = Restored { text: "", decisions: [] }
   for at in 0..words.size {
@@ -255,8 +291,7 @@ fn expect_agreement(training: Training, words: [Text], threshold: Strength) {
     restore_word(edit expected, training, words, at, threshold)
   }
 
-  model = accents.train(training.samples.map(sample => sample.join(" ")), training.capitals)
-  expect model.restore(words.join(" "), threshold) == expected
+  for model in models_of(training) { expect model.restore(words.join(" "), threshold) == expected }
 }
 
 fn texts(sentence: [Word]) -> List<Text> { sentence.map(word => copy word.text) }
@@ -271,6 +306,15 @@ test "the package agrees with the plain version" (
   for threshold in [0.0, F64(percent) / 100.0] {
     expect_agreement(training, typed, threshold)
     expect_agreement(training, typed.map(word => bare(word)), threshold)
+  }
+}
+
+test "they agree on every word's ranked clues, and on their order" (samples: Sentences) {
+  training = Training { samples: samples.map(sample => texts(sample)) }
+  models = models_of(training)
+  for word in ["esta", "ano", "senor", "y"] {
+    expected = ranked_rules(training, word)
+    for model in models { expect model.rules(word) == expected }
   }
 }
 

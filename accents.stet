@@ -2,19 +2,22 @@
 
 pub module
 
-part rulings, proofs/rulings
+part saving, rulings, proofs/rulings
 
 import ./clues
 import ./decisions
+import ./envelope
 import ./letters
-import ./ranking { DecisionList }
+import ./packing { Reader, Writer }
+import ./ranking { DecisionList, Tally }
 import ./tokens { Token }
 import ./training { KnownWord }
-import ./transcript { Transcript }
+import ./transcript { Entry, Transcript }
 
 pub type Capitals = letters.Capitals
 pub type Clue = clues.Clue
 pub type Decision = decisions.Decision
+pub type LoadError = envelope.LoadError
 pub type Outcome = decisions.Outcome
 pub type Rule = ranking.Rule
 pub type Strength = ranking.Strength
@@ -49,6 +52,20 @@ pub fn Model.teach(edit self, samples: [Text]) {
 
   training.learn_words(edit @words, @transcript, start)
   training.learn_letters(edit @letters, @transcript, start, @capitals)
+}
+
+// Returns bytes that `load` turns back into this model. They hold the samples' wording, apart from
+// addresses and numbers, so they're nearly as private as the samples are.
+pub fn Model.save(self) -> List<u8> {
+  var out = Writer.new()
+  write_model(edit out, self)
+  envelope.wrap(out.bytes)
+}
+
+// Returns the model that was saved as these bytes, by this release or an earlier one.
+pub fn load(saved: [u8]) -> Model fails LoadError {
+  var input = Reader.new(envelope.unwrap(saved))
+  read_model(edit input)
 }
 
 // Returns the words that the samples spell in more than one way, in order and without accents.

@@ -10,6 +10,20 @@ pub type KnownWord { pub readonly is_ambiguous: Bool, pub readonly list: Decisio
   // So a word that isn't ambiguous can be decided without looking around it.
   claim @is_ambiguous or @list.has_no_context()
 
+// Only an ambiguous word is given context, and it always has some.
+pub fn KnownWord.of(take list: DecisionList) -> KnownWord {
+  KnownWord { is_ambiguous: list.tallies.any((clue, _) => clue != :usual), list }
+}
+
+// Whether more can be learned on top of these, which may have come from forged bytes. Each word of
+// the transcript has to be known, and to have as many letters in its spelling as in its key.
+pub fn can_resume(words: Map<Text, KnownWord>, transcript: Transcript) -> Bool {
+  transcript.entries.all(entry => {
+    entry.kind != :word
+      or (words.has(entry.key) and letters.split(entry.spelling).size == entry.key.char_count())
+  })
+}
+
 // Where the part of a transcript that hasn't been learned begins.
 pub data Start { entry: Size, sentence: Size }
 

@@ -3,6 +3,7 @@
 
 import accents { Capitals, Model }
 import random
+import unicode
 
 // Most of these have a twin, so that words become ambiguous and letters gain accents as a run goes
 // on. The rest are tokens of every other kind, and the oddest that there are.
@@ -37,6 +38,7 @@ fn text_of(edit rng: random.Rng, size: Size) -> Text {
 }
 
 fn expect_alike(model: Model, other: Model, text: Str) {
+  expect model.save() == other.save()
   expect model.ambiguous_words() == other.ambiguous_words()
   for word in pieces { expect model.rules(word) == other.rules(word) }
 
@@ -50,7 +52,7 @@ fn expect_alike(model: Model, other: Model, text: Str) {
 }
 
 type SampleCount = u8 where it <= 3
-type Step = teach(SampleCount)
+type Step = teach(SampleCount) | save_and_load
 type Steps = List<Step> where it.size <= 10
 
 test "any run of calls answers alike with training at once" (
@@ -68,8 +70,34 @@ test "any run of calls answers alike with training at once" (
         model.teach(more)
         samples.extend(more)
       }
+      :save_and_load => model = accents.load(model.save())
     }
 
     expect_alike(model, accents.train(samples, capitals), text_of(edit rng, 12))
   }
+}
+
+test "a model of any text at all can be saved, loaded and taught" (first: Text, second: Text) {
+  for capitals in Capitals.all {
+    var model = accents.load(accents.train([first], capitals).save())
+    model.teach([second])
+    expect_alike(accents.load(model.save()), accents.train([first, second], capitals), first)
+  }
+}
+
+// The loader checks each spelling against its key, and mustn't refuse any that training can make.
+test "a model loads whatever character its words begin with, end with or have inside" {
+  set_time_limit(120s)
+  var sample = ""
+  for code in 0..=0x10_ffff {
+    c = Char.of(u32(code)) else continue
+
+    // These large groups are all alike, and no case or accent applies to them.
+    is_plain = unicode.category(c) is :unassigned | :private_use | :other_letter
+    if is_plain and unicode.nfd("{c}") == "{c}" and not unicode.is_default_ignorable(c) { continue }
+    sample.add("{c}\u{301} {c}ß{c}ß{c} ")
+  }
+
+  saved = accents.train([sample], each(Capitals.all)).save()
+  expect accents.load(saved).save() == saved
 }

@@ -276,12 +276,12 @@ fn unless_for(typed: Str, rule: Rule?) -> Rule? {
   if rule?.spelling == typed { none } else { rule }
 }
 
-// Returns the model as it's trained at once, and as it's taught a sample at a time.
+// Returns the model as it's trained at once, as it's taught a sample at a time, and once loaded.
 fn models_of(training: Training) -> List<Model> {
   samples = training.samples.map(sample => sample.join(" "))
   var taught = accents.train([], training.capitals)
   for sample in samples { taught.teach([sample]) }
-  [accents.train(samples, training.capitals), taught]
+  [accents.train(samples, training.capitals), taught, accents.load(taught.save())]
 }
 
 fn expect_agreement(training: Training, words: [Text], threshold: Strength) {

@@ -35,6 +35,24 @@ test "swapping an address and a number changes no byte" {
   expect restored.changes().map(change => change.rule.clue) == [:previous_word("<address>")]
 }
 
+const addresses = [
+  "ana@x.es",
+  "WWW.SECRETO.ES",
+  "https://secreto/él?a=1",
+  "(camión.secreto)",
+  "~/secreto/más",
+  "él.secre\u{ad}to",
+]
+
+const numbers = ["7", "987654321", "3secreto", "1_él", "٤٢"]
+
+test "the bytes are the same whichever address or number a sample has, wherever it is" {
+  (before, after) = each(("", ""), ("el ", " él"), ("él el ", ". El"), ("él el. ", "?) el"))
+  secrets = each(addresses[..], numbers[..])
+  all = secrets.map(secret => accents.train(["{before}{secret}{after}", "él"]).save())
+  for saved in all { expect saved == all[0] }
+}
+
 test "no bytes, and an ordinary text, aren't a saved model" {
   expect accents.load([]) fails :not_a_model
   expect accents.load("El niño está en la estación.") fails :not_a_model

@@ -1,4 +1,4 @@
-// Tries teaching a model more samples.
+// Tries teaching a model more samples, whether or not it's saved and loaded before and after.
 
 import accents { Capitals, Clue, Model, Outcome, Restored }
 
@@ -9,9 +9,14 @@ fn reasons(restored: Restored) -> List<Reason> {
   restored.decisions.map(made => (made.outcome, made.rule.clue, made.rule.hits, made.rule.cases))
 }
 
-fn taught(take model: Model, sample: Str) -> Model {
+fn perhaps_reloaded(take model: Model) -> Model {
+  if each(false, true) { accents.load(model.save()) } else { model }
+}
+
+fn taught(take before: Model, sample: Str) -> Model {
+  var model = perhaps_reloaded(before)
   model.teach([copy sample])
-  model
+  perhaps_reloaded(model)
 }
 
 test "a word that gains a second spelling has context clues from the old samples" {
@@ -69,7 +74,7 @@ test "context doesn't run from an old sample into a new one" {
 }
 
 test "a model that was trained on nothing can be taught" {
-  before = accents.train([])
+  before = perhaps_reloaded(accents.train([]))
   expect before.restore("nino").text == "nino"
   expect taught(before, "niño").restore("nino").text == "niño"
 }
@@ -78,4 +83,11 @@ test "teaching a copy leaves the original as it was" {
   original = accents.train(["esta casa"], each(Capitals.all))
   expect taught(original, "está niño").ambiguous_words() == ["esta"]
   expect original.restore("esta nino", 0.0).decisions.is_empty()
+}
+
+test "teaching no samples changes nothing" {
+  var model = accents.train([each("", "Él y el niño")], each(Capitals.all))
+  saved = model.save()
+  model.teach([])
+  expect model.save() == saved
 }

@@ -40,6 +40,10 @@ pub type Model {
 // For Turkish, pass `capitals: :turkish`, which the model then restores with too.
 pub fn train(samples: [Text], capitals: Capitals = :standard) -> Model {
   var model = Model { words: Map(), letters: Map(), capitals, transcript: Transcript {} }
+
+  // A Turkish I needs a clue for its dot, even if the samples have no ı.
+  if capitals == :turkish { model.letters['i'] = DecisionList {} }
+
   model.teach(samples)
   model
 }
@@ -51,7 +55,7 @@ pub fn Model.teach(edit self, samples: [Text]) {
   for sample in samples { @transcript.record(sample, @capitals) }
 
   training.learn_words(edit @words, @transcript, start)
-  training.learn_letters(edit @letters, @transcript, start, @capitals)
+  training.learn_letters(edit @letters, @transcript, start)
 }
 
 // Returns bytes that `load` turns back into this model. They hold the samples' wording, apart from

@@ -26,12 +26,9 @@ pub fn Writer.text(edit self, text: Str) {
   @bytes.extend(text)
 }
 
-// `size` is that of all its bytes, read or not.
-pub type Reader { pub readonly size: Size, input: Cursor, short_texts: Set<Text> }
+pub type Reader { input: Cursor, short_texts: Set<Text> }
 
-pub fn Reader.new(bytes: [u8]) -> Reader {
-  Reader { size: bytes.size, input: cursor.new(bytes), short_texts: Set() }
-}
+pub fn Reader.new(bytes: [u8]) -> Reader { Reader { input: cursor.new(bytes), short_texts: Set() } }
 
 pub fn Reader.is_at_end(self) -> Bool { @input.is_at_end() }
 

@@ -44,12 +44,13 @@ fn write_model(edit out: Writer, model: Model) {
 fn read_model(edit input: Reader) -> Model {
   capitals = saved_capitals.get(input.number()) else fail LoadError.damaged
   transcript = read_transcript(edit input)
+  most_cases = transcript.most_cases()
 
   var words = Map<Text, KnownWord>()
   for _ in 0..input.number() {
     key = input.text()
     if words.has(key) { fail LoadError.damaged }
-    words[key] = KnownWord.of(read_clues(edit input))
+    words[key] = KnownWord.of(read_clues(edit input, most_cases))
   }
 
   var lists = Map<Char, DecisionList>()
@@ -57,7 +58,7 @@ fn read_model(edit input: Reader) -> Model {
     code = u32.of(input.number()) else fail LoadError.damaged
     bare = Char.of(code) else fail LoadError.damaged
     if lists.has(bare) { fail LoadError.damaged }
-    lists[bare] = read_clues(edit input)
+    lists[bare] = read_clues(edit input, most_cases)
   }
 
   if not input.is_at_end() or not training.can_resume(words, transcript) { fail LoadError.damaged }
@@ -126,33 +127,33 @@ fn write_clues(edit out: Writer, list: DecisionList) {
   }
 }
 
-fn read_clues(edit input: Reader) -> DecisionList {
+fn read_clues(edit input: Reader, most_cases: Int) -> DecisionList {
   var list = DecisionList {}
   for _ in 0..input.number() {
     clue = read_clue(edit input)
-    if list.tallies.put(clue, read_tally(edit input)) is not none { fail LoadError.damaged }
+    tally = read_tally(edit input, most_cases)
+    if list.tallies.put(clue, tally) is not none { fail LoadError.damaged }
   }
 
   list
 }
 
-fn read_tally(edit input: Reader) -> Tally {
-  var tally = Tally.new(input.text(), read_count(edit input, 0))
+// Holding forged counts to `most_cases` keeps them from overflowing, now or after any teaching.
+fn read_tally(edit input: Reader, most_cases: Int) -> Tally {
+  var tally = Tally.new(input.text(), read_count(edit input, most_cases))
   for _ in 0..input.number() {
     rival = input.text()
     if tally.rivals.has(rival) { fail LoadError.damaged }
-    tally.add(rival, read_count(edit input, tally.cases))
+    tally.add(rival, read_count(edit input, most_cases - tally.cases))
     if rival == tally.spelling { fail LoadError.damaged }
   }
 
   tally
 }
 
-// Each of a clue's cases is a word or a letter in the transcript, and so takes a byte or more.
-// Holding forged counts to that keeps them from overflowing, now or after any teaching.
-fn read_count(edit input: Reader, cases_so_far: Int) -> Int {
+fn read_count(edit input: Reader, most: Int) -> Int {
   count = input.number()
-  if count == 0 or count > input.size - cases_so_far { fail LoadError.damaged }
+  if count == 0 or count > most { fail LoadError.damaged }
   count
 }
 

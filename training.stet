@@ -2,7 +2,7 @@
 // transcript to lists that already have the rest of it.
 
 import ./clues
-import ./letters { Capitals }
+import ./letters
 import ./ranking { DecisionList }
 import ./transcript { Transcript }
 
@@ -78,16 +78,8 @@ fn count_words(
 // Keeps a list for each bare letter that ever has an accent, so one that has just gained its first
 // is counted in the old words too. A spelling counts once however often it's used, because an
 // unseen word is more like the rare words than the common ones.
-pub fn learn_letters(
-  edit lists: Map<Char, DecisionList>,
-  transcript: Transcript,
-  start: Start,
-  capitals: Capitals,
-) {
-  // A Turkish I needs a clue for its dot, even if the samples have no ı.
+pub fn learn_letters(edit lists: Map<Char, DecisionList>, transcript: Transcript, start: Start) {
   var fresh = Map<Char, DecisionList>()
-  if capitals == :turkish and not lists.has('i') { fresh['i'] = DecisionList {} }
-
   each_letter(transcript, start.entry, (key, at, letter) => {
     if letter != "{key[at]}" and not lists.has(key[at]) { fresh[key[at]] = DecisionList {} }
   })

@@ -31,6 +31,11 @@ pub fn Transcript.position_for(edit self, take entry: Entry) -> Int {
   @entries.size - 1
 }
 
+// No clue can have more cases than this, since each is a token or a letter of a spelling.
+pub fn Transcript.most_cases(self) -> Int {
+  @sentences.sum(sentence => sentence.size) + @entries.map(entry => entry.spelling.size).sum()
+}
+
 // Calls `visit` once for each spelling, from this position in `entries` on.
 pub fn Transcript.each_word(self, first: Size, visit: fn(Entry)) {
   for position in first..@entries.size {

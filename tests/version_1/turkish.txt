@@ -1,0 +1,1 @@
+İzmir güzel. Işık var. Su şu, şu su.

@@ -64,3 +64,19 @@ test "the work keeps in proportion to the samples, whatever they have plenty of"
   sample = "a" + List.filled_by(120_000, number => part_of(plenty, number)).join("")
   expect accents.train([sample]).restore(sample, 1.0).text == sample
 }
+
+// This has the same limit on steps.
+test "so does the work of saving, loading and teaching" {
+  plenty = each(Plenty.all)
+  sample = "a" + List.filled_by(40_000, number => part_of(plenty, number)).join("")
+  var model = accents.load(accents.train([sample]).save())
+  model.teach(["á ḅ"])
+  expect model.save() == accents.train([sample, "á ḅ"]).save()
+}
+
+test "a sentence that brings no new accent is taught without going through the old samples" {
+  var model =
+    accents.train([List.filled_by(30_000, number => part_of(:neighbors, number)).join("")])
+  for number in 0..30_000 { model.teach([part_of(:neighbors, 30_000 + number)]) }
+  expect model.rules("a").first_where(rule => rule.clue == :usual)?.cases == 120_000
+}

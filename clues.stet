@@ -54,6 +54,8 @@ const most_letters = 4
 
 // Returns every clue that holds for the word at this position.
 pub fn around_word(sentence: [Token], at: Size) -> List<Clue> {
+  claim result.has(:usual)
+
   previous = key_at(sentence, at - 1)
   next = key_at(sentence, at + 1)
   var found: List<Clue> = [

@@ -124,6 +124,11 @@ pub spec fn DecisionList.best_match(self, found: [Clue], allows: fn(Str) -> Bool
     }
   }
 
+  // Without context, there's only one rule that it can be.
+  claim if @has_no_context() {
+    identical(result, if found.has(:usual) { @usual_match(allows) } else { none })
+  }
+
   clue = found.last() else return none
   earlier = @best_match(found[..found.size - 1], allows)
   tally = @tallies.get(clue) else return earlier
@@ -133,4 +138,9 @@ pub spec fn DecisionList.best_match(self, found: [Clue], allows: fn(Str) -> Bool
   }
 
   rule
+}
+
+spec fn DecisionList.usual_match(self, allows: fn(Str) -> Bool) -> Rule? {
+  tally = try @tallies.get(:usual)
+  if allows(tally.spelling) { tally.rule(:usual) } else { none }
 }

@@ -61,6 +61,8 @@ pub fn Model.teach(edit self, samples: [Text]) {
 // Returns bytes that `load` turns back into this model. They hold the samples' wording, apart from
 // addresses and numbers, so they're nearly as private as the samples are.
 pub fn Model.save(self) -> List<u8> {
+  claim envelope.is_whole(result)
+
   var out = Writer.new()
   write_model(edit out, self)
   envelope.wrap(out.bytes)
@@ -68,6 +70,12 @@ pub fn Model.save(self) -> List<u8> {
 
 // Returns the model that was saved as these bytes, by this release or an earlier one.
 pub fn load(saved: [u8]) -> Model fails LoadError {
+  // envelope.stet proves that bytes which are cut short, added to or changed in one place aren't
+  // whole.
+  claim if succeeds { envelope.is_whole(saved) }
+  claim never panics
+  claim terminates
+
   var input = Reader.new(envelope.unwrap(saved))
   read_model(edit input)
 }

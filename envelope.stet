@@ -32,6 +32,8 @@ const contents_at = 20
 const checksum_size = 4
 
 pub fn wrap(contents: [u8]) -> List<u8> {
+  claim is_whole(result) and contents_of(result) == contents
+
   var saved = List<u8>()
   saved.extend(signature)
   saved.put_le32(version)
@@ -43,6 +45,9 @@ pub fn wrap(contents: [u8]) -> List<u8> {
 
 // Returns the contents.
 pub fn unwrap(saved: [u8]) -> [u8] {
+  claim succeeds == is_whole(saved)
+  claim if succeeds { result == contents_of(saved) }
+
   if not saved.starts_with(signature) { fail LoadError.not_a_model }
 
   // The version comes first, since a newer format may have another kind of checksum.
@@ -59,4 +64,44 @@ pub fn unwrap(saved: [u8]) -> [u8] {
   }
 
   saved[contents_at..end]
+}
+
+// The claims above are written in terms of these definitions.
+
+pub spec fn is_whole(saved: [u8]) -> Bool {
+  end = saved.size - 4
+  end >= 20
+    and saved[..8] == signature
+    and number_at(saved, 8) == 1
+    and number_at(saved, 12) + (1 << 32) * number_at(saved, 16) == end - 20
+    and number_at(saved, end) == crc.crc32_of(0, saved[..end])
+}
+
+spec fn contents_of(saved: [u8]) -> [u8] {
+  if saved.size < 24 { [] } else { saved[20..saved.size - 4] }
+}
+
+spec fn number_at(saved: [u8], at: Int) -> Int {
+  if at < 0 or at + 4 > saved.size { return 0 }
+  Int(saved[at])
+    + 256 * (Int(saved[at + 1]) + 256 * (Int(saved[at + 2]) + 256 * Int(saved[at + 3])))
+}
+
+// No model is the start of another, so one that's cut short or added to isn't whole.
+pub proof fn shows_change_of_size(saved: [u8], size: Int) {
+  require 0 <= size < saved.size
+  claim not (is_whole(saved) and is_whole(saved[..size]))
+}
+
+pub proof fn shows_changed_byte(saved: [u8], at: Int, byte: u8) {
+  require is_whole(saved), 0 <= at < saved.size, byte != saved[at]
+  claim not is_whole(saved.with_item_at(at, byte))
+
+  end = saved.size - 4
+  if at < end {
+    crc.crc32_shows_change(0, saved[..end], at, byte)
+    prove saved.with_item_at(at, byte)[..end] == saved[..end].with_item_at(at, byte)
+  } else {
+    prove saved.with_item_at(at, byte)[..end] == saved[..end]
+  }
 }

@@ -11,7 +11,14 @@ pub data Rule { clue: Clue, spelling: Text, strength: Strength, hits: Int, cases
 // A tenth is added to the counts for and against a clue, so that one that was right 20 times out of
 // 20 is stronger than one that was right once. It's worked out in whole tenths, so that only the
 // division rounds, and equal fractions are equal strengths.
-fn strength_of(hits: Int, cases: Int) -> Strength { F64(10 * hits + 1) / F64(10 * cases + 2) }
+fn strength_of(hits: Size, cases: Size) -> Strength {
+  require hits <= cases
+  claim never panics
+
+  (above, below) = (F64(10 * hits + 1), F64(10 * cases + 2))
+  prove 1.0 <= above <= below <= 1e18
+  above / below
+}
 
 // Whether this rule is the stronger, or is as strong and doesn't lose the tie.
 pub spec fn Rule.outranks(self, other: Rule) -> Bool {
@@ -28,14 +35,16 @@ pub type Tally {
   pub readonly cases: Int,
   strength: Strength,
 }
+  claim 0 <= @hits <= @cases
+  claim every _, count in @rivals { 0 <= count <= @cases }
 
-pub fn Tally.new(take spelling: Text, hits: Int) -> Tally {
+pub fn Tally.new(take spelling: Text, hits: Size) -> Tally {
   Tally { spelling, hits, rivals: Map(), cases: hits, strength: strength_of(hits, hits) }
 }
 
 // A clue stands for the spelling that it was seen with most. Ties are broken by the spellings
 // themselves, so that no decision depends on the order of the samples.
-pub fn Tally.add(edit self, spelling: Str, times: Int) {
+pub fn Tally.add(edit self, spelling: Str, times: Size) {
   if spelling == @spelling {
     @hits += times
   } else {

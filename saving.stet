@@ -44,7 +44,7 @@ fn write_model(edit out: Writer, model: Model) {
 fn read_model(edit input: Reader) -> Model {
   capitals = saved_capitals.get(input.number()) else fail LoadError.damaged
   transcript = read_transcript(edit input)
-  most_cases = transcript.most_cases()
+  most_cases = transcript.most_cases() else fail LoadError.damaged
 
   var words = Map<Text, KnownWord>()
   for _ in 0..input.number() {
@@ -127,7 +127,7 @@ fn write_clues(edit out: Writer, list: DecisionList) {
   }
 }
 
-fn read_clues(edit input: Reader, most_cases: Int) -> DecisionList {
+fn read_clues(edit input: Reader, most_cases: Size) -> DecisionList {
   var list = DecisionList {}
   for _ in 0..input.number() {
     clue = read_clue(edit input)
@@ -139,7 +139,7 @@ fn read_clues(edit input: Reader, most_cases: Int) -> DecisionList {
 }
 
 // Holding forged counts to `most_cases` keeps them from overflowing, now or after any teaching.
-fn read_tally(edit input: Reader, most_cases: Int) -> Tally {
+fn read_tally(edit input: Reader, most_cases: Size) -> Tally {
   var tally = Tally.new(input.text(), read_count(edit input, most_cases))
   for _ in 0..input.number() {
     rival = input.text()
@@ -151,7 +151,7 @@ fn read_tally(edit input: Reader, most_cases: Int) -> Tally {
   tally
 }
 
-fn read_count(edit input: Reader, most: Int) -> Int {
+fn read_count(edit input: Reader, most: Int) -> Size {
   count = input.number()
   if count == 0 or count > most { fail LoadError.damaged }
   count

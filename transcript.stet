@@ -31,9 +31,13 @@ pub fn Transcript.position_for(edit self, take entry: Entry) -> Int {
   @entries.size - 1
 }
 
-// No clue can have more cases than this, since each is a token or a letter of a spelling.
-pub fn Transcript.most_cases(self) -> Int {
-  @sentences.sum(sentence => sentence.size) + @entries.map(entry => entry.spelling.size).sum()
+// No clue can have more cases than this, since each is a token or a letter of a spelling. It's
+// none if that's more than any memory could hold.
+pub fn Transcript.most_cases(self) -> Size? {
+  var total: Size = 0
+  for sentence in @sentences { total = try Size.of(total + sentence.size) }
+  for entry in @entries { total = try Size.of(total + entry.spelling.size) }
+  total
 }
 
 // Calls `visit` once for each spelling, from this position in `entries` on.

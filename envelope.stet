@@ -98,10 +98,5 @@ pub proof fn shows_changed_byte(saved: [u8], at: Int, byte: u8) {
   claim not is_whole(saved.with_item_at(at, byte))
 
   end = saved.size - 4
-  if at < end {
-    crc.crc32_shows_change(0, saved[..end], at, byte)
-    prove saved.with_item_at(at, byte)[..end] == saved[..end].with_item_at(at, byte)
-  } else {
-    prove saved.with_item_at(at, byte)[..end] == saved[..end]
-  }
+  if at < end { crc.crc32_shows_change(0, saved[..end], at, byte) }
 }

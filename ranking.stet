@@ -15,9 +15,7 @@ fn strength_of(hits: Size, cases: Size) -> Strength {
   require hits <= cases
   claim never panics
 
-  (above, below) = (F64(10 * hits + 1), F64(10 * cases + 2))
-  prove 1.0 <= above <= below <= 1e18
-  above / below
+  F64(10 * hits + 1) / F64(10 * cases + 2)
 }
 
 // Whether this rule is the stronger, or is as strong and doesn't lose the tie.

@@ -1,7 +1,7 @@
 # Notes
 
 ## Open questions about the spec
-None.
+- Does the limit on teaching a sentence apply even if the samples had no ambiguous words, and that sentence makes their commonest words ambiguous all at once? Their context has to be counted then, and training never did that work. On 20 MB of English with no accents, "Thé end." took a third as long as training, but a sentence with "thé á tó óf ánd ín ís" took nearly as long. Counting every word's context in advance would slow training by far more than the 50% that's allowed, so for now that case is left over the limit.
 
 ## Rules that must always hold
 These hold with Turkish capitals and without.
@@ -36,4 +36,4 @@ These hold with Turkish capitals and without.
 - The same samples, in the same order and with the same capitals, are saved as the same bytes, however they were split between training and teaching. Saving a model that was just loaded gives the bytes that it came from.
 - Loading looks at the first eight bytes, then at the version, and then at the rest. So a model that's cut or changed within those eight is refused as not a saved model, and one whose version was raised as a newer format, even if damage did that.
 - Loading takes time and memory in proportion to the bytes given, whatever sizes they claim.
-- On 20 MB of prose, loading a model, and teaching it one more sentence, each take under half as long as training it.
+- On 20 MB of prose, loading a model, and teaching it one more sentence, each take under half as long as training it, apart from the case in the open question.

@@ -51,13 +51,13 @@ test "of two equally strong clues, the simpler decides" {
 type Spelling = u8 where it < 4
 
 test "a clue stands for the spelling that's ahead after each new count" (seen: List<Spelling>) {
-  var list = DecisionList {}
+  var list = DecisionList {}, counts = [0; 4]
   for at, spelling in seen {
     list.add(:usual, "{spelling}")
-    so_far = seen[..=at].sorted()
-    leader = so_far.max_by(one => so_far.count(other => other == one)) else panic("there is one")
+    counts[Int(spelling)] += 1
+    leader = counts.find_max_by(count => count) else panic("there are four")
     expect list.ranked().map(rule => (rule.spelling, rule.hits, rule.cases))
-      == [("{leader}", so_far.count(other => other == leader), at + 1)]
+      == [("{leader}", counts[leader], at + 1)]
   }
 }
 

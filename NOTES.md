@@ -1,20 +1,22 @@
 # Notes
 
 ## Open questions about the spec
-- Does the limit on teaching a sentence apply even if the samples had no ambiguous words, and that sentence makes their commonest words ambiguous all at once? Their context has to be counted then, and training never did that work. On 20 MB of English with no accents, "Thé end." took a third as long as training, but a sentence with "thé á tó óf ánd ín ís" took nearly as long. Counting every word's context in advance would slow training by far more than the 50% that's allowed, so for now that case is left over the limit.
+None.
 
 ## Rules that must always hold
-These hold with Turkish capitals and without.
+These hold with Turkish capitals and without, and with any list of house spellings.
 1. Only accents change. Stripping them from the output gives the same text as stripping them from the input.
 2. An accent that I typed is kept.
 3. The strongest clue that matches decides.
 4. A word stays as I typed it if that clue is below my threshold.
 5. Every change is reported, with its clue and that clue's strength.
 6. An address, or a Greek word in capitals, comes back exactly as I typed it.
-7. However a model came about, by any run of training, teaching, saving and loading, it answers alike with one trained at once on the same samples. That means the same text and decisions, field for field, for every text and threshold, and the same ambiguous words and ranked clues, in the same order.
+7. However a model came about, by any run of training, teaching, saving and loading, it answers alike with one trained at once on the same samples. That means the same text and decisions, field for field, for every text, threshold and list, and the same ambiguous words and ranked clues, in the same order.
 8. Bad bytes never crash my program, and a damaged model is never used. Bytes that were forged with care may load, but that model keeps rules 1 to 6, and no use of it panics.
 9. A saved model holds none of my samples' addresses, and none of what counts as `<number>`. Swapping one for another of its kind changes no byte.
 10. A model that any release saved loads in every later one.
+11. A listed word never gains an accent that my list doesn't give it.
+12. Words that aren't on my list get the same text and decisions as they do without it.
 
 ## Other rules
 - An accent is any mark from U+0300 to U+036F, whether it follows its letter or is composed with it, and also what sets ł, đ, ø, ħ, ŧ and ı apart from l, d, o, h, t and i. So ñ, ç and Cyrillic й are accented letters, and ß, æ and œ aren't.
@@ -30,10 +32,14 @@ These hold with Turkish capitals and without.
 - Each clue stands for the spelling that it was seen with most. On a tie, that's the one that sorts first by code point, so a bare letter comes before an accented one.
 - Of two equally strong clues, the one whose kind comes first in `Clue` decides, and of two endings, the shorter. Tied clues that can't hold at the same place are listed by `rules` in the order that the samples have them.
 - A known word whose typed accents agree with no matching clue stays as typed, and isn't reported.
+- A listed word whose typed accents contradict its house spelling stays as typed, and isn't reported. It gains nothing from the list, the samples or an earlier entry.
+- An address or a Greek word in capitals lists nothing in an entry, and the list doesn't reach one in the text.
+- With Turkish capitals, a listed i is a dotted one. So with "Vim" listed, "VIM" becomes "VİM", and that dot counts as given by the list.
 - Of two equally strong windows of letters, the narrower decides, and then the one that reaches less far back.
 - Letter clues are learned from each distinct spelling once, however often the samples use it.
 - A sample that's taught twice counts twice, apart from its letter clues. Teaching no samples changes nothing.
 - The same samples, in the same order and with the same capitals, are saved as the same bytes, however they were split between training and teaching. Saving a model that was just loaded gives the bytes that it came from.
 - Loading looks at the first eight bytes, then at the version, and then at the rest. So a model that's cut or changed within those eight is refused as not a saved model, and one whose version was raised as a newer format, even if damage did that.
 - Loading takes time and memory in proportion to the bytes given, whatever sizes they claim.
-- On 20 MB of prose, loading a model, and teaching it one more sentence, each take under half as long as training it, apart from the case in the open question.
+- On 20 MB of prose, loading a model, and teaching it one more sentence, each take under half as long as training it, apart from one case that the owner has accepted, which README.md has to state: the samples had no accents, and the sentence gives many of their commonest words a second spelling.
+- A list of 10,000 house spellings doesn't make a long text noticeably slower.

@@ -7,6 +7,7 @@ part saving, rulings, proofs/rulings
 import ./clues
 import ./decisions
 import ./envelope
+import ./house
 import ./letters
 import ./packing { Reader, Writer }
 import ./ranking { DecisionList, Tally }
@@ -93,7 +94,7 @@ pub fn Model.rules(self, word: Str) -> List<Rule> {
 }
 
 // `decisions` is in the order of the text. It has every change, each one that the threshold held
-// back, and the ambiguous words that a clue left as they were typed.
+// back, and the ambiguous or listed words that a clue left as they were typed.
 pub data Restored { text: Text, decisions: List<Decision> }
 
 pub fn Restored.changes(self) -> List<Decision> {
@@ -102,8 +103,14 @@ pub fn Restored.changes(self) -> List<Decision> {
 
 // Puts the accents back. The strongest clue that matches decides each word, and if it's below the
 // threshold, the word stays as it was typed. A word that wasn't in the samples is decided in the
-// same way, a letter at a time.
-pub fn Model.restore(self, text: Str, threshold: Strength = default_threshold) -> Restored {
+// same way, a letter at a time. But a word that's in `house_spellings`, whatever its case and
+// accents, takes its accents from there alone.
+pub fn Model.restore(
+  self,
+  text: Str,
+  threshold: Strength = default_threshold,
+  house_spellings: [Text] = [],
+) -> Restored {
   spec due = @rulings(text, tokens.sentences(text).remaining())
 
   claim strip(result.text) == strip(text)
@@ -121,6 +128,7 @@ pub fn Model.restore(self, text: Str, threshold: Strength = default_threshold) -
     rulings_avoid(self, text, token)
   }
 
+  listed = house.spellings(house_spellings, @capitals)
   var made = List<Decision>()
   for sentence in tokens.sentences(text) {
     invariant are_sound(made, text, threshold, @capitals)
@@ -131,7 +139,11 @@ pub fn Model.restore(self, text: Str, threshold: Strength = default_threshold) -
       invariant identical(followed(made), earlier + @rulings_before(text, sentence, at))
 
       if token.kind != :word { continue }
-      if @words.get(token.key) is some(known) {
+      if listed.get(token.key) is some(spelling) {
+        if decide_listed(spelling, text, token, threshold, @capitals) is some(decision) {
+          made.push(decision)
+        }
+      } else if @words.get(token.key) is some(known) {
         if decide_word(known, text, sentence, at, threshold, @capitals) is some(decision) {
           made.push(decision)
         }
@@ -150,6 +162,19 @@ spec fn are_sound(made: [Decision], text: Str, threshold: Strength, capitals: Ca
   every decision in made {
     decision.is_about(text) and decision.obeys(threshold) and decision.follows_rule(capitals)
   }
+}
+
+// Returns none if the house spelling contradicts an accent that was typed. The samples don't get a
+// turn then, since they could add an accent that the list doesn't give.
+fn decide_listed(
+  spelling: Str,
+  text: Str,
+  token: Token,
+  threshold: Strength,
+  capitals: Capitals,
+) -> Decision? {
+  if not letters.agrees(text[token.start..token.end], spelling) { return none }
+  decisions.decide(text, token.start, token.end, house.rule_for(spelling), threshold, capitals)
 }
 
 // Returns none if no clue matches, or if the word was typed in its only known spelling.

@@ -6,7 +6,8 @@ import ./tokens { Token }
 // lower case and have no accents. A punctuation mark counts as a word, and so do <number>,
 // <address>, and the <start> and <end> of the sentence.
 pub type Clue =
-  | usual  // This always holds. It stands for the spelling that's most common.
+  | house_spelling  // The caller listed the word. No model has this clue.
+  | usual           // This always holds. It stands for the spelling that's most common.
   | previous_word(Text)
   | next_word(Text)
   | previous_ending(Text)
@@ -21,6 +22,7 @@ pub type Clue =
 // that hold at the same place never have the same precedence.
 pub fn Clue.precedence(self) -> (Int, Int) {
   match self {
+    :house_spelling => (-1, 0)
     :usual => (0, 0)
     :previous_word(_) => (1, 0)
     :next_word(_) => (2, 0)
@@ -36,6 +38,7 @@ pub fn Clue.precedence(self) -> (Int, Int) {
 pub Clue is Shown {
   fn text(self) -> Text {
     match self {
+      :house_spelling => "the house spelling"
       :usual => "the usual spelling"
       :previous_word(word) => "after \"{word}\""
       :next_word(word) => "before \"{word}\""

@@ -159,6 +159,7 @@ fn read_count(edit input: Reader, most: Int) -> Size {
 
 fn write_clue(edit out: Writer, clue: Clue) {
   match clue {
+    :house_spelling => panic("a house spelling is never learned or loaded")
     :usual => write_parts(edit out, 0, [])
     :previous_word(word) => write_parts(edit out, 1, [word])
     :next_word(word) => write_parts(edit out, 2, [word])

@@ -184,7 +184,7 @@ fn tie_order(clue: Clue) -> (Int, Int) {
     :between(_, _) => (5, 0)
     :previous_words(_, _) => (6, 0)
     :next_words(_, _) => (7, 0)
-    :letters(_, _) => panic("a word has no such clue")
+    :house_spelling | :letters(_, _) => panic("the samples give a word no such clue")
   }
 }
 

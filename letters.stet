@@ -170,6 +170,10 @@ pub fn agrees(typed: Str, wanted: Str) -> Bool {
 pub fn add_accents(typed: Str, wanted: Str, capitals: Capitals) -> Text {
   claim only_gains_accents(typed, result)
 
+  // Most spellings have nothing to give, and a list of house spellings may bring every word here.
+  proof gains_nothing(utf8_chars(typed))
+  if wanted.bytes.is_ascii() and (capitals == :standard or not typed.has('I')) { return typed }
+
   typed_letters = split(typed)
   wanted_letters = split(wanted)
   var written = ""

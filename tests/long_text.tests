@@ -80,3 +80,13 @@ test "a sentence that brings no new accent is taught without going through the o
   for number in 0..30_000 { model.teach([part_of(:neighbors, 30_000 + number)]) }
   expect model.rules("a").first_where(rule => rule.clue == :usual)?.cases == 120_000
 }
+
+// This has the same limit on steps, which searching the list for each word would exceed.
+test "every word of a long list is used, in many entries or in one" {
+  words = List.filled_by(times, number => "ñ{name(number)}")
+  prose = words.join(" ")
+  list: List<Text> = if each(true, false) { words } else { [prose] }
+  restored = accents.train([]).restore(accents.strip(prose), house_spellings: list)
+  expect restored.text == prose
+  expect restored.changes().size == times
+}

@@ -28,7 +28,7 @@ These hold with Turkish capitals and without, and with any list of house spellin
 - An apostrophe or a hyphen separates words. In a clue, typographic quotes and apostrophes count as `"` and `'`. No other mark counts as its plain form, so a clue learned beside ¿, … or — doesn't match text that leaves it out or has ... or - for it.
 - An invisible character, such as a soft hyphen or a byte order mark, is kept and has no effect on any clue. A decision covers those that follow its letters. A zero-width space separates words.
 - With Turkish capitals, only a bare I is the capital of ı, so Î is still the capital of î. An I of an unseen word whose clue is for ı is right as typed, and isn't reported.
-- A capital Σ that ends a word counts as ς, and elsewhere as σ.
+- A capital Σ that ends a word counts as ς, and elsewhere as σ. One with a combining accent is always σ, except when a word is looked up in the list of house spellings.
 - Each clue stands for the spelling that it was seen with most. On a tie, that's the one that sorts first by code point, so a bare letter comes before an accented one.
 - Of two equally strong clues, the one whose kind comes first in `Clue` decides, and of two endings, the shorter. Tied clues that can't hold at the same place are listed by `rules` in the order that the samples have them.
 - A known word whose typed accents agree with no matching clue stays as typed, and isn't reported.

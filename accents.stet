@@ -139,7 +139,7 @@ pub fn Model.restore(
       invariant identical(followed(made), earlier + @rulings_before(text, sentence, at))
 
       if token.kind != :word { continue }
-      if listed.get(token.key) is some(spelling) {
+      if listed.get(token, text[token.start..token.end]) is some(spelling) {
         if decide_listed(spelling, text, token, threshold, @capitals) is some(decision) {
           made.push(decision)
         }

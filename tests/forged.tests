@@ -139,3 +139,15 @@ test "a forged count can't outgrow what a later load accepts" {
   count = number(each(1, 2, 3, 4, 20_000))
   try_out(concat([opening(1, "a", "á"), [2, 1, 1, 0, 2], count, [0], shrinking]))
 }
+
+// A house spelling's clue has none. If a model could be given one, saving it would panic.
+test "the usual spelling is the only clue that's loaded without any text" {
+  for kind in 0..=127 {
+    saved = forged(concat([opening(1, "a", "á"), [1, 1], [1, u8(kind), 2, 1, 0], [0]]))
+    if kind == 0 {
+      expect accents.load(saved).rules("a").map(rule => rule.clue) == [:usual]
+    } else {
+      expect accents.load(saved) fails :damaged
+    }
+  }
+}

@@ -141,3 +141,12 @@ test "invisible characters count for nothing in an entry or a listed word" {
   expect restored.decisions.map(decision => (decision.start, decision.end, decision.rule))
     == [(0, 8, house_rule("león"))]
 }
+
+test "a word is listed even if an accent changes how the samples would look it up" {
+  letter = each("Σ", "\u{374}", "\u{1fbe}", "\u{f900}")
+  (bare, marked) = ("la{letter}", "la{letter}\u{300}")
+  model = accents.train(["á"])
+  expect model.restore(bare).text == "lá{letter}"
+  expect model.restore(bare, house_spellings: [marked]).text == marked
+  expect model.restore(marked, house_spellings: [bare]).text == marked
+}

@@ -1,6 +1,7 @@
 // Tries the package's rules on text that mixes scripts, cases and stray accents.
 
 import accents { Capitals }
+import random
 import unicode
 
 const pieces = [
@@ -51,8 +52,8 @@ fn accents_by_letter(text: Str) -> List<Text> {
   found
 }
 
-fn expect_rules(model: accents.Model, text: Str) {
-  restored = model.restore(text, 0.0)
+fn expect_rules(model: accents.Model, text: Str, list: [Text] = []) {
+  restored = model.restore(text, 0.0, list)
   expect accents.strip(restored.text) == accents.strip(text)
 
   after = accents_by_letter(restored.text)
@@ -84,6 +85,85 @@ test "the same holds for any text at all" (sample: Text, typed: Text) {
   for capitals in Capitals.all {
     expect_rules(accents.train([sample, "á é í ó ú ñ"], capitals), typed)
   }
+}
+
+test "it holds with any list of house spellings too" (sample: Text, picks: List<u8>, other: Text) {
+  entry = text_of(picks)
+  for capitals in Capitals.all {
+    model = accents.train([sample, "á é í ó ú ñ"], capitals)
+    for text in [other, entry, unicode.upper(accents.strip(entry))] {
+      expect_rules(model, text, [other, entry])
+    }
+  }
+}
+
+// Each of these is one word, since it begins with a letter and has no space, stop or digit.
+fn word_of(picks: [u8]) -> Text {
+  "l" + text_of(picks).replace(" ", "").replace(".", "").replace("7", "")
+}
+
+// Returns a form of the word in which some characters have lost their accents, and some have gained
+// one.
+fn varied(word: Str, edit rng: random.Rng) -> Text {
+  word.char_list()
+    .map(c => match rng.below(8) {
+      0 => "{c}\u{300}"
+      1 | 2 | 3 => "{c}"
+      else => accents.strip("{c}")
+    })
+    .join("")
+}
+
+test "a listed word gains no accent but the list's, whatever the samples have" (
+  picks: List<u8>,
+  seed: u32,
+) {
+  var rng = random.new(seed)
+  word = word_of(picks.first_items(6))
+  (entry, typed) = (varied(word, edit rng), varied(word, edit rng))
+  model = accents.train(List.filled_by(rng.below(4), _ => varied(word, edit rng)) + ["á é í ǰ ł"])
+
+  before = accents_by_letter(typed)
+  given = accents_by_letter(entry)
+  for at, accent in accents_by_letter(model.restore(typed, 0.0, [entry]).text) {
+    expect accent == before[at] or marks_of(given[at]).has_all(marks_of(accent))
+  }
+}
+
+// Leaves out the letter that carries the accents, unless it has a stroke.
+fn marks_of(accent: Str) -> Set<Char> {
+  Set.of(unicode.lower_simple(accent).char_list().filter(c => accents.strip("{c}") != "{c}"))
+}
+
+test "words that aren't listed get the same text and decisions as with no list" (
+  picks: List<u8>,
+  seed: u32,
+  capitals: Capitals,
+) {
+  var rng = random.new(seed)
+  words = picks.chunks(2).map(pair => word_of(pair))
+  sample = (words + words).map(word => varied(word, edit rng)).join(" ")
+  model = accents.train([sample.first_bytes(rng.below(sample.size + 1))], capitals)
+  list = words.filter(_ => rng.chance(0.3))
+
+  // A model that's trained on the list has a rule for just the words that are listed.
+  lister = accents.train(list.map(word => accents.strip(word)))
+  text = words.map(word => varied(word, edit rng)).join(" ")
+  (plain, restored) = (model.restore(text, 0.6), model.restore(text, 0.6, list))
+  (expected, written) = (plain.text.words().list(), restored.text.words().list())
+  var start = 0
+  for at, word in text.words().list() {
+    if lister.rules(accents.strip(word)).is_empty() {
+      expect written[at] == expected[at]
+      expect decisions_in(restored, start, word.size) == decisions_in(plain, start, word.size)
+    }
+
+    start += word.size + 1
+  }
+}
+
+fn decisions_in(restored: accents.Restored, start: Int, size: Int) -> List<accents.Decision> {
+  restored.decisions.filter(decision => start < decision.end and decision.start < start + size)
 }
 
 test "a sample in any of these languages comes back as it was written" {

@@ -197,6 +197,15 @@ fn ranked_rules(training: Training, word: Str) -> List<Rule> {
     .sorted_by(rule => (-rule.strength, tie_order(rule.clue)))
 }
 
+// Returns none if the word isn't listed.
+fn house_rule(list: [Text], typed: Str, capitals: Capitals) -> Rule? {
+  if not typed.chars.all(c => unicode.is_letter(c)) { return none }
+
+  words = list.flat_map(entry => entry.words().map(word => copy word))
+  last = try words.last_where(word => key(word) == key(typed) and not is_greek_in_capitals(word))
+  Rule { clue: :house_spelling, spelling: small(last, capitals), strength: 1.0, hits: 0, cases: 0 }
+}
+
 // Writes what becomes of `typed`, which is at `start` in the input, and reports the rule if any.
 fn settle(
   edit restored: Restored,
@@ -234,6 +243,7 @@ fn restore_word(
   words: [Text],
   at: Int,
   threshold: Strength,
+  list: [Text],
 ) {
   typed = words[at]
   capitals = training.capitals
@@ -241,6 +251,9 @@ fn restore_word(
   places = word_places(training, typed)
   if is_greek_in_capitals(typed) {
     restored.text.add(typed)
+  } else if house_rule(list, typed, capitals) is some(rule) {
+    deciding: Rule? = if keeps_accents(typed, rule.spelling) { rule } else { none }
+    settle(edit restored, start, typed, deciding, threshold, capitals)
   } else if places.any(place => place.written != places[0].written) {
     rule = strongest(places, word_clues(words, at), typed)
     settle(edit restored, start, typed, rule, threshold, capitals)
@@ -284,14 +297,16 @@ fn models_of(training: Training) -> List<Model> {
   [accents.train(samples, training.capitals), taught, accents.load(taught.save())]
 }
 
-fn expect_agreement(training: Training, words: [Text], threshold: Strength) {
+fn expect_agreement(training: Training, words: [Text], threshold: Strength, list: [Text] = []) {
   var expected = Restored { text: "", decisions: [] }
   for at in 0..words.size {
     if at > 0 { expected.text.add(" ") }
-    restore_word(edit expected, training, words, at, threshold)
+    restore_word(edit expected, training, words, at, threshold, list)
   }
 
-  for model in models_of(training) { expect model.restore(words.join(" "), threshold) == expected }
+  for model in models_of(training) {
+    expect model.restore(words.join(" "), threshold, list) == expected
+  }
 }
 
 fn texts(sentence: [Word]) -> List<Text> { sentence.map(word => copy word.text) }
@@ -367,6 +382,32 @@ test "they agree on Greek words in capitals, and on the words beside them" (seed
   for alphabet in ["ηήΗΉ", "ηήΗΗΉΝN"] {
     samples: List<List<Text>> = [words_from(edit rng, 30, alphabet)]
     expect_agreement(Training { samples }, words_from(edit rng, 20, alphabet), rng.float())
+  }
+}
+
+test "they agree with a list of house spellings" (
+  samples: Sentences,
+  sentence: Sentence,
+  entries: Sentences,
+  percent: Percent,
+) {
+  training = Training { samples: samples.map(sample => texts(sample)) }
+  list = entries.map(entry => texts(entry).join(" "))
+  typed = texts(sentence)
+  for words in [typed, typed.map(word => bare(word))] {
+    expect_agreement(training, words, F64(percent) / 100.0, list)
+  }
+}
+
+test "they agree on listed words in any capitals, Turkish and Greek among them" (seed: u32) {
+  var rng = random.new(seed)
+  for alphabet in ["iıIİnÑ", "iIn", "ηήΗΉΝ"] {
+    samples: List<List<Text>> = [words_from(edit rng, 12, alphabet)]
+    list = List.filled_by(4, _ => words_from(edit rng, 2, alphabet).join(" "))
+    typed = words_from(edit rng, 12, alphabet)
+    for capitals in Capitals.all {
+      expect_agreement(Training { samples, capitals }, typed, rng.float(), list)
+    }
   }
 }
 

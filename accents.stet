@@ -7,7 +7,7 @@ part saving, rulings, proofs/rulings
 import ./clues
 import ./decisions
 import ./envelope
-import ./house
+import ./house { Spellings }
 import ./letters
 import ./packing { Reader, Writer }
 import ./ranking { DecisionList, Tally }
@@ -111,7 +111,8 @@ pub fn Model.restore(
   threshold: Strength = default_threshold,
   house_spellings: [Text] = [],
 ) -> Restored {
-  spec due = @rulings(text, tokens.sentences(text).remaining())
+  spec house_list = house.spellings(house_spellings, @capitals)
+  spec due = @rulings(house_list, text, tokens.sentences(text).remaining())
 
   claim strip(result.text) == strip(text)
   claim letters.only_gains_accents(text, result.text)
@@ -125,18 +126,18 @@ pub fn Model.restore(
   claim every token in tokens.sentences(text).tokens() {
     if token.kind != :word { avoid(followed(result.decisions), token) }
   } by {
-    rulings_avoid(self, text, token)
+    rulings_avoid(self, house_list, text, token)
   }
 
   listed = house.spellings(house_spellings, @capitals)
   var made = List<Decision>()
   for sentence in tokens.sentences(text) {
     invariant are_sound(made, text, threshold, @capitals)
-    invariant identical(followed(made) + @rulings(text, _rest.remaining()), due)
+    invariant identical(followed(made) + @rulings(listed, text, _rest.remaining()), due)
 
     spec earlier = followed(made)
     for at, token in sentence {
-      invariant identical(followed(made), earlier + @rulings_before(text, sentence, at))
+      invariant identical(followed(made), earlier + @rulings_before(listed, text, sentence, at))
 
       if token.kind != :word { continue }
       if listed.get(token, text[token.start..token.end]) is some(spelling) {

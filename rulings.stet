@@ -9,25 +9,47 @@ spec fn followed(made: [Decision]) -> [Ruling] {
   made.map(decision => Ruling { start: decision.start, end: decision.end, rule: decision.rule })
 }
 
-spec fn Model.rulings(self, text: Str, sentences: [[Token]]) -> [Ruling] {
+spec fn Model.rulings(self, listed: Spellings, text: Str, sentences: [[Token]]) -> [Ruling] {
   // No sentence is too long, as `Sentences.remaining` claims, but a spec has to test that itself.
   if sentences.size == 0 or sentences[0].size > Size.max_items() { return [] }
-  @rulings_before(text, sentences[0], sentences[0].size) + @rulings(text, sentences[1..])
+  @rulings_before(listed, text, sentences[0], sentences[0].size)
+    + @rulings(listed, text, sentences[1..])
 }
 
-spec fn Model.rulings_before(self, text: Str, sentence: [Token], end: Int) -> [Ruling] {
+spec fn Model.rulings_before(
+  self,
+  listed: Spellings,
+  text: Str,
+  sentence: [Token],
+  end: Int,
+) -> [Ruling] {
   if end <= 0 { return [] }
-  @rulings_before(text, sentence, end - 1) + @token_rulings(text, sentence, end - 1)
+  @rulings_before(listed, text, sentence, end - 1) + @token_rulings(listed, text, sentence, end - 1)
 }
 
-spec fn Model.token_rulings(self, text: Str, sentence: [Token], at: Int) -> [Ruling] {
+spec fn Model.token_rulings(
+  self,
+  listed: Spellings,
+  text: Str,
+  sentence: [Token],
+  at: Int,
+) -> [Ruling] {
   token = sentence.get(at) else return []
   if token.kind != :word { return [] }
 
   typed = text.slice(token.start, token.end) else return []
+  if listed.get(token, typed) is some(spelling) {
+    return if letters.agrees(typed, spelling) { [house_ruling(token, spelling)] } else { [] }
+  }
+
   known = @words.get(token.key) else return @letter_rulings(token, letters.split(typed))
   rule = word_rule(known, typed, clues.around_word(sentence, at), @capitals) else return []
   [Ruling { start: token.start, end: token.end, rule }]
+}
+
+spec fn house_ruling(token: Token, spelling: Text) -> Ruling {
+  rule = Rule { clue: :house_spelling, spelling, strength: 1.0, hits: 0, cases: 0 }
+  Ruling { start: token.start, end: token.end, rule }
 }
 
 spec fn word_rule(known: KnownWord, typed: Str, holding: [Clue], capitals: Capitals) -> Rule? {

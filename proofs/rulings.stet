@@ -2,13 +2,13 @@
 
 part of accents
 
-proof fn rulings_avoid(model: Model, text: Str, kept: Token) {
+proof fn rulings_avoid(model: Model, listed: Spellings, text: Str, kept: Token) {
   claim if tokens.sentences(text).tokens().has(kept) and kept.kind != :word {
-    avoid(model.rulings(text, tokens.sentences(text).remaining()), kept)
+    avoid(model.rulings(listed, text, tokens.sentences(text).remaining()), kept)
   }
 
   if tokens.sentences(text).tokens().has(kept) and kept.kind != :word {
-    sentences_avoid(model, text, tokens.sentences(text).remaining(), kept)
+    sentences_avoid(model, listed, text, tokens.sentences(text).remaining(), kept)
   }
 }
 
@@ -18,19 +18,34 @@ spec fn words_avoid(sentence: [Token], kept: Token) -> Bool {
   }
 }
 
-proof fn sentences_avoid(model: Model, text: Str, sentences: [[Token]], kept: Token) {
+proof fn sentences_avoid(
+  model: Model,
+  listed: Spellings,
+  text: Str,
+  sentences: [[Token]],
+  kept: Token,
+) {
   require every sentence in sentences { words_avoid(sentence, kept) }
-  claim avoid(model.rulings(text, sentences), kept)
+  claim avoid(model.rulings(listed, text, sentences), kept)
 
   if sentences.size > 0 and sentences[0].size <= Size.max_items() {
-    sentence_avoids(model, text, sentences[0], sentences[0].size, kept)
-    sentences_avoid(model, text, sentences[1..], kept)
+    sentence_avoids(model, listed, text, sentences[0], sentences[0].size, kept)
+    sentences_avoid(model, listed, text, sentences[1..], kept)
   }
 }
 
-proof fn sentence_avoids(model: Model, text: Str, sentence: [Token], end: Int, kept: Token) {
+proof fn sentence_avoids(
+  model: Model,
+  listed: Spellings,
+  text: Str,
+  sentence: [Token],
+  end: Int,
+  kept: Token,
+) {
   require words_avoid(sentence, kept)
-  claim avoid(model.rulings_before(text, sentence, end), kept)
+  claim avoid(model.rulings_before(listed, text, sentence, end), kept)
 
-  if end > 0 { sentence_avoids(model, text, sentence, end - 1, kept) }
+  if end > 0 {
+    sentence_avoids(model, listed, text, sentence, end - 1, kept)
+  }
 }

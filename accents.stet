@@ -2,7 +2,7 @@
 
 pub module
 
-part saving, rulings, proofs/rulings
+part saving, rulings, proofs/house, proofs/rulings
 
 import ./clues
 import ./decisions
@@ -127,6 +127,18 @@ pub fn Model.restore(
     if token.kind != :word { avoid(followed(result.decisions), token) }
   } by {
     rulings_avoid(self, house_list, text, token)
+  }
+
+  // An empty list has no word.
+  claim if house_spellings.is_empty() { identical(house_list, house.no_spellings()) }
+
+  // The samples have no say in any part of a listed word.
+  claim every token in tokens.sentences(text).tokens() {
+    if listed_spelling(house_list, text, token) is some(spelling) {
+      leave_to_list(followed(result.decisions), token, spelling)
+    }
+  } by {
+    list_rules_alone(self, house_list, text, token)
   }
 
   listed = house.spellings(house_spellings, @capitals)

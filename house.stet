@@ -8,6 +8,8 @@ pub type Spellings { by_key: Map<Text, Text> }
 
 // Reads each entry as a sample is read. If a word is listed twice, the later spelling stands.
 pub fn spellings(entries: [Text], capitals: Capitals) -> Spellings {
+  claim if entries.is_empty() { identical(result, no_spellings()) }
+
   var by_key = Map<Text, Text>()
   for entry in entries {
     for sentence in tokens.sentences(entry) {
@@ -37,3 +39,5 @@ fn list_key(token: Token, word: Str) -> Text {
 pub fn rule_for(spelling: Str) -> Rule {
   Rule { clue: :house_spelling, spelling, strength: 1.0, hits: 0, cases: 0 }
 }
+
+pub spec fn no_spellings() -> Spellings { Spellings { by_key: Map() } }

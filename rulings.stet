@@ -86,3 +86,20 @@ spec fn Model.letter_rulings(self, token: Token, typed: [Str]) -> [Ruling] {
 spec fn avoid(rulings: [Ruling], token: Token) -> Bool {
   every ruling in rulings { ruling.end <= token.start or token.end <= ruling.start }
 }
+
+spec fn listed_spelling(listed: Spellings, text: Str, token: Token) -> Text? {
+  if token.kind == :word { listed.get(token, try text.slice(token.start, token.end)) } else { none }
+}
+
+// Whether nothing but its house spelling rules any part of the word.
+spec fn leave_to_list(rulings: [Ruling], word: Token, spelling: Text) -> Bool {
+  every ruling in rulings {
+    ruling.end <= word.start
+      or word.end <= ruling.start
+      or identical(ruling, house_ruling(word, spelling))
+  }
+}
+
+spec fn touching(rulings: [Ruling], token: Token) -> [Ruling] {
+  rulings.filter(ruling => token.start < ruling.end and ruling.start < token.end)
+}

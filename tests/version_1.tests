@@ -34,3 +34,36 @@ test "the same samples are saved as the same bytes on every run" {
   (saved, sample) = saved_and_sample(capitals)
   expect accents.train([copy sample], capitals).save() == saved
 }
+
+// An earlier release saved these two, from samples that are no longer read as they were then.
+// This one is from "i\u{307}zmir i\u{307}çin izmir".
+const dotted_model: [u8] = embed "version_1/dotted.model"
+
+// This is from "Mira ../../música/canción y {número}. II. Mehmet, VI ví.", with Turkish capitals.
+const names_model: [u8] = embed "version_1/names.model"
+
+test "a model keeps the spellings that it learned from a path, a name in markup or a numeral" {
+  model = accents.load(names_model)
+  expect model.restore("musica numero Ii").text == "música número Iı"
+  expect model.ambiguous_words() == ["vi"]
+}
+
+test "a model keeps the dots that it learned, and a typed dot still matches them" {
+  model = accents.load(dotted_model)
+  expect model.ambiguous_words() == ["izmir"]
+  expect model.restore("icin i\u{307}cin").text == "i\u{307}çin i\u{307}çin"
+}
+
+test "such a model can be taught the same words, and saved again" {
+  saved = each(dotted_model, names_model)
+  var model = accents.load(saved)
+  expect model.save() == saved
+
+  model.teach(["i\u{307}çin i\u{307}zmir ../../música \{número} II VI", "numero mirá niño"])
+  reloaded = accents.load(model.save())
+  expect reloaded.save() == model.save()
+
+  typed = "icin izmir musica numero Ii vi mira nino ninos"
+  expect reloaded.restore(typed, 0.0) == model.restore(typed, 0.0)
+  expect reloaded.restore("nino").text == "niño"
+}

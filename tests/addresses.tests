@@ -34,6 +34,32 @@ test "a file name or a path in a sample teaches no spelling" {
   expect model.rules("musica").is_empty()
 }
 
+test "a path stays as typed wherever it starts in its run of text, and so does inline data" {
+  typed = each(
+    "../../musica/cancion",
+    `C:\musica\cancion`,
+    "/2024/cancion",
+    `href="/musica"`,
+    "[x](/musica)",
+    "`/musica`",
+    "data:text/plain;base64,x/cancion",
+  )
+
+  expect accents.train(["música canción"]).restore(typed) == Restored { text: typed, decisions: [] }
+}
+
+test "a slash between two words doesn't make a path" {
+  restored = accents.train(["música canción"]).restore("musica/cancion (cancion) cancion.7z")
+  expect restored.text == "música/canción (canción) canción.7z"
+  expect restored.changes().size == 4
+}
+
+test "a path that starts inside its run of text teaches no spelling, and isn't saved" {
+  model = accents.train(["Mira ../../música/canción hoy."])
+  expect model.restore("musica cancion") == Restored { text: "musica cancion", decisions: [] }
+  expect model.save() == accents.train([`Mira C:\otra hoy.`]).save()
+}
+
 // A run of text is made of these. There's one for each kind of character that the rule tells apart.
 table Piece  | text: Str  | is_letter: Bool {
   small      | "n"        | true

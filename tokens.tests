@@ -98,3 +98,41 @@ test "only a letter from a to z makes an address of the dot before it" {
     expect (keys("X.{c}") == "<address>") == "@abcdefghijklmnopqrstuvwxyz".contains("{c}")
   }
 }
+
+fn is_one_address(text: Str) -> Bool { keys(text) == "<address>" }
+
+// These are all the characters that are seen and aren't spaces, apart from @, which would make an
+// address of any run.
+fn printed_chars() -> List<Char> {
+  List
+    .filled_by(0x11_0000, code => Char.of(u32(code)))
+    .filter_map(c => c)
+    .filter(c => unicode.category(c) is not :unassigned | :private_use)
+    .filter(c => c != '@' and not is_blank(c))
+}
+
+test "a slash starts a path inside a run of text only after a quote or one of a few marks" {
+  set_time_limit(120s)
+  leads = chars_with("Quotation_Mark") + "ʼ`.~=:([".char_list()
+  for c in printed_chars() { expect is_one_address("X{c}/Y") == leads.has(c) }
+
+  for lead in leads { expect is_one_address("X{lead}\u{ad}/\u{ad}7") }
+}
+
+test "only a letter or a digit makes a path of the slash or backslash before it" {
+  set_time_limit(120s)
+  start = each("/", "X=/", `X\`)
+  for c in printed_chars() {
+    is_name = (unicode.is_letter(c) and c != 'ʼ') or unicode.is_digit(c)
+    expect is_one_address("{start}{c}") == is_name
+  }
+}
+
+test is_one_address {
+  ";base64,"            => true
+  "a;base\u{ad}64,Yg==" => true
+  "a;base64"            => false
+  "base64,a"            => false
+  "a;BASE64,b"          => false
+  "</7"                 => false
+}

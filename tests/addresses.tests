@@ -69,8 +69,10 @@ table Piece  | text: Str  | is_letter: Bool {
   digit      | "7"        | false
   dot        | "."        | false
   slash      | "/"        | false
+  backslash  | `\`        | false
   tilde      | "~"        | false
   opener     | "("        | false
+  angle      | "⟨"        | false
   closer     | ")"        | false
   invisible  | "\u{ad}"   | false
 }
@@ -78,10 +80,14 @@ table Piece  | text: Str  | is_letter: Bool {
 fn is_address(run: [Piece]) -> Bool {
   seen = run.filter(piece => piece != :invisible)
   for at, piece in seen {
-    if piece == :small and seen.get(at - 1) == :dot and seen.get(at - 2) != :dot { return true }
+    (mark, lead) = (seen.get(at - 1), seen.get(at - 2))
+    if piece == :small and mark == :dot and lead != :dot { return true }
+    if not piece.is_letter and piece != :digit { continue }
+    if mark == :backslash { return true }
+    if mark == :slash and lead is none | some(:dot | :tilde | :opener) { return true }
   }
 
-  start = seen.find_where(piece => piece != :opener) else return false
+  start = seen.find_where(piece => piece is not :opener | :angle) else return false
   letter = seen.find_where(piece => piece.is_letter) else return false
   seen[start..letter] is [:slash] | [:tilde, :slash] | [:dot, :slash] | [:dot, :dot, :slash]
 }
@@ -94,11 +100,14 @@ fn expect_kept_if_address(model: Model, run: [Piece]) {
     expect restored.text == "ñ {text}\nñ"
     expect restored.decisions.size == 2
 
-    // A sample learns just what it would from an e-mail address, with any stop that ends it.
+    // A sample learns and saves just what it would from an e-mail address, with any stop that ends
+    // it.
     last = run.find_last_where(piece => piece is not :dot | :closer | :invisible)
-      else panic("an address has a letter")
+      else panic("an address has a letter or a digit")
     ending = run[last + 1..].map(piece => piece.text).join("")
-    expect accents.train(["ñ {text} n"]).rules("n") == accents.train(["ñ a@b{ending} n"]).rules("n")
+    (learned, expected) = (accents.train(["ñ {text} n"]), accents.train(["ñ a@b{ending} n"]))
+    expect learned.rules("n") == expected.rules("n")
+    expect learned.save() == expected.save()
   } else if not run.has(:digit) {
     accented = run.map(piece => match piece {
       :small => "ñ"

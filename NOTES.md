@@ -11,10 +11,10 @@ These hold with Turkish capitals and without, and with any list of house spellin
 4. A word stays as I typed it if that clue is below my threshold.
 5. Every change is reported, with its clue and that clue's strength.
 6. An address, or a Greek word in capitals, comes back exactly as I typed it.
-7. However a model came about, by any run of training, teaching, saving and loading, it answers alike with one trained at once on the same samples. That means the same text and decisions, field for field, for every text, threshold and list, and the same ambiguous words and ranked clues, in the same order.
+7. However a model came about, by any run of training, teaching, saving and loading, it answers alike with one trained at once on the same samples. That means the same text and decisions, field for field, for every text, threshold and list, and the same ambiguous words and ranked clues, in the same order. The one exception is in rule 10.
 8. Bad bytes never crash my program, and a damaged model is never used. Bytes that were forged with care may load, but that model keeps rules 1 to 6, and no use of it panics.
-9. A saved model holds none of my samples' addresses, and none of what counts as `<number>`. Swapping one for another of its kind changes no byte.
-10. A model that any release saved loads in every later one.
+9. A saved model holds none of my samples' addresses, and none of what counts as `<number>`. Swapping one for another of its kind changes no byte. The one exception is in rule 10.
+10. A model that any release saved loads in every later one, and can be taught and saved again. If it was saved before the rules for paths, it keeps what it learned then, and anything that it held. README.md has to say that training again clears it.
 11. A listed word never gains an accent that my list doesn't give it.
 12. Words that aren't on my list get the same text and decisions as they do without it.
 
@@ -24,7 +24,7 @@ These hold with Turkish capitals and without, and with any list of house spellin
 - Each letter of an unseen word has its own deciding clue, and meets the threshold by itself. So such a word can gain one accent and not another.
 - Context stops at `.`, `!`, `?` and `…`, and at the end of a sample. A line break is just a space.
 - Those marks don't stop it inside an address, but they do at the end of one, even before a closing quote or bracket.
-- An accented letter isn't one from a to z, even if its accent is combining, so "llegó.él" isn't an address. A path's first letter may be of any script or case, and the quotes before it are Unicode's, which don't include the backtick.
+- An accented letter isn't one from a to z, even if its accent is combining, so "llegó.él" isn't an address. The letter or digit after a path's slash or backslash may be of any script or case, the quotes before a slash are Unicode's, and `;base64,` has to be in small letters.
 - An apostrophe or a hyphen separates words. In a clue, typographic quotes and apostrophes count as `"` and `'`. No other mark counts as its plain form, so a clue learned beside ¿, … or — doesn't match text that leaves it out or has ... or - for it.
 - An invisible character, such as a soft hyphen or a byte order mark, is kept and has no effect on any clue. A decision covers those that follow its letters. A zero-width space separates words.
 - With Turkish capitals, only a bare I is the capital of ı, so Î is still the capital of î. An I of an unseen word whose clue is for ı is right as typed, and isn't reported.

@@ -123,12 +123,13 @@ fn run_end(text: Str, start: Size, is_part: fn(Char) -> Bool) -> Size {
   end
 }
 
-// An accent would break a web or e-mail address, a domain, a file name or a path.
+// An accent would break a web or e-mail address, a domain, a file name, a path or inline data.
 fn is_address(chunk: Str) -> Bool {
   chunk.has('@')
     or chunk.contains("://")
     or (chunk.has('.') and (chunk.lower_ascii().contains("www.") or has_extension(chunk)))
-    or (chunk.has('/') and is_path(chunk))
+    or ((chunk.has('/') or chunk.has('\\')) and (has_path(chunk) or is_opened_path(chunk)))
+    or (chunk.has(';') and chunk.contains(";base64,"))
 }
 
 // Whether there's a lone dot before a letter from a to z, as in "camion.es" or "cancion.mp3".
@@ -146,10 +147,25 @@ fn has_extension(chunk: Str) -> Bool {
   false
 }
 
-fn is_path(chunk: Str) -> Bool {
+// Whether a letter or a digit follows a backslash, or a slash that can't be joining two words.
+fn has_path(chunk: Str) -> Bool {
+  for at, byte in chunk.bytes {
+    if byte is not '/' | '\\' or not starts_where(chunk[at + 1..], is_letter_or_digit) { continue }
+
+    var before = chunk[..at]
+    previous = before.next_back() else return true
+    if byte == '\\' or is_quote(previous) or previous is '`' | '.' | '~' | '=' | ':' | '(' | '[' {
+      return true
+    }
+  }
+
+  false
+}
+
+// At the start of a chunk, any opening bracket may come before a path, as in "</musica>".
+fn is_opened_path(chunk: Str) -> Bool {
   (_, path) = unicode.split_prefix_where(chunk, is_opener)
-  (root, rest) = path.cut('/')
-  root is "" | "~" | "." | ".." and rest is some(name) and starts_where(name, is_letter)
+  path.strip_prefix("/") is some(name) and starts_where(name, is_letter)
 }
 
 fn starts_where(text: Str, is_wanted: fn(Char) -> Bool) -> Bool {
@@ -164,16 +180,18 @@ fn address_size(chunk: Str) -> Size {
   run_end(chunk, address.size, c => not is_stop("{c}"))
 }
 
+fn is_quote(c: Char) -> Bool { plain_quote("{c}") is "\"" | "'" }
+
 fn is_opener(c: Char) -> Bool {
-  plain_quote("{c}") is "\"" | "'" | "<" or unicode.category(c) == :open_punctuation
+  is_quote(c) or c == '<' or unicode.category(c) == :open_punctuation
 }
 
 fn is_closer(c: Char) -> Bool {
-  plain_quote("{c}") is "\"" | "'" | ">" or unicode.category(c) == :close_punctuation
+  is_quote(c) or c == '>' or unicode.category(c) == :close_punctuation
 }
 
 // A name is a word, or something like mp3 or max_size that has to be kept whole and left alone.
-fn starts_name(c: Char) -> Bool { is_letter(c) or unicode.is_digit(c) or c == '_' }
+fn starts_name(c: Char) -> Bool { is_letter_or_digit(c) or c == '_' }
 
 fn continues_name(c: Char) -> Bool { starts_name(c) or continues_word(c) }
 
@@ -183,6 +201,8 @@ fn continues_word(c: Char) -> Bool {
 
 // Unicode counts this apostrophe as a letter, but it's typed as a plain one, which ends a word.
 fn is_letter(c: Char) -> Bool { unicode.is_letter(c) and c != 'ʼ' }
+
+fn is_letter_or_digit(c: Char) -> Bool { is_letter(c) or unicode.is_digit(c) }
 
 fn is_mark(c: Char) -> Bool {
   c >= '\u{300}' and unicode.category(c) is :nonspacing_mark | :spacing_mark | :enclosing_mark

@@ -66,6 +66,27 @@ fn is_greek_in_capitals(word: Str) -> Bool {
   word.char_count() >= 2 and bare(word).chars.all(c => c is 'Α'..='Ω')
 }
 
+// There's a space between words, but none after a brace or before an equals sign.
+fn written_out(words: [Text]) -> Text { words.join(" ").replace(`{ `, `{`).replace(" =", "=") }
+
+fn is_markup_name(words: [Text], at: Int) -> Bool {
+  words.get(at - 1) == `{` or words.get(at + 1) == "="
+}
+
+fn is_left_alone(words: [Text], at: Int) -> Bool {
+  is_greek_in_capitals(words[at]) or is_markup_name(words, at)
+}
+
+// Returns the words that teach a spelling.
+fn prose(words: [Text]) -> List<Text> {
+  var found = List<Text>()
+  for at, word in words {
+    if not is_left_alone(words, at) { found.push(word) }
+  }
+
+  found
+}
+
 // What `train` is given, with each sample as a list of words.
 data Training { samples: List<List<Text>>, capitals: Capitals = :standard }
 
@@ -81,9 +102,9 @@ fn neighbor(words: [Text], at: Int, other: Int) -> Text {
   key(words[other])
 }
 
-fn endings(word: Str) -> List<Text> {
-  chars = word.char_list()
-  if not unicode.is_letter(chars[0]) { return [] }
+fn endings(words: [Text], at: Int, other: Int) -> List<Text> {
+  chars = neighbor(words, at, other).char_list()
+  if not unicode.is_letter(chars[0]) or is_markup_name(words, other) { return [] }
   [1, 2, 3].filter(size => size < chars.size).map(size => Text.from_chars(chars.last_items(size)))
 }
 
@@ -92,8 +113,8 @@ fn word_clues(words: [Text], at: Int) -> List<Clue> {
   left = neighbor(words, at, at - 1)
   right = neighbor(words, at, at + 1)
   var clues: List<Clue> = [:usual, :previous_word(left), :next_word(right)]
-  for ending in endings(left) { clues.push(:previous_ending(ending)) }
-  for ending in endings(right) { clues.push(:next_ending(ending)) }
+  for ending in endings(words, at, at - 1) { clues.push(:previous_ending(ending)) }
+  for ending in endings(words, at, at + 1) { clues.push(:next_ending(ending)) }
   clues.push(:between(left, right))
   clues.push(:previous_words(neighbor(words, at, at - 2), left))
   clues.push(:next_words(right, neighbor(words, at, at + 2)))
@@ -121,7 +142,7 @@ fn word_places(training: Training, typed: Str) -> List<Place> {
   var places = List<Place>()
   for sample in training.samples {
     for at, word in sample {
-      if key(word) == key(typed) and not is_greek_in_capitals(word) {
+      if key(word) == key(typed) and not is_left_alone(sample, at) {
         written = small(word, training.capitals)
         places.push(Place { written, clues: word_clues(sample, at) })
       }
@@ -133,7 +154,7 @@ fn word_places(training: Training, typed: Str) -> List<Place> {
 
 fn letter_places(training: Training, letter: Str) -> List<Place> {
   var places = List<Place>()
-  words = training.samples.flat_map(sample => sample.filter(word => not is_greek_in_capitals(word)))
+  words = training.samples.flat_map(sample => prose(sample))
   for word in Set.of(words.map(written => small(written, training.capitals))) {
     for at, c in word.char_list() {
       if bare("{c}") == key(letter) {
@@ -198,11 +219,11 @@ fn ranked_rules(training: Training, word: Str) -> List<Rule> {
 }
 
 // Returns none if the word isn't listed.
-fn house_rule(list: [Text], typed: Str, capitals: Capitals) -> Rule? {
+fn house_rule(list: [List<Text>], typed: Str, capitals: Capitals) -> Rule? {
   if not typed.chars.all(c => unicode.is_letter(c)) { return none }
 
-  words = list.flat_map(entry => entry.words().map(word => copy word))
-  last = try words.last_where(word => key(word) == key(typed) and not is_greek_in_capitals(word))
+  words = list.flat_map(entry => prose(entry))
+  last = try words.last_where(word => key(word) == key(typed))
   Rule { clue: :house_spelling, spelling: small(last, capitals), strength: 1.0, hits: 0, cases: 0 }
 }
 
@@ -243,13 +264,13 @@ fn restore_word(
   words: [Text],
   at: Int,
   threshold: Strength,
-  list: [Text],
+  list: [List<Text>],
 ) {
   typed = words[at]
   capitals = training.capitals
-  var start = words[..at].sum(word => word.size + 1)
+  var start = written_out(words[..at + 1]).size - typed.size
   places = word_places(training, typed)
-  if is_greek_in_capitals(typed) {
+  if is_left_alone(words, at) {
     restored.text.add(typed)
   } else if house_rule(list, typed, capitals) is some(rule) {
     deciding: Rule? = if keeps_accents(typed, rule.spelling) { rule } else { none }
@@ -291,21 +312,27 @@ fn unless_for(typed: Str, rule: Rule?) -> Rule? {
 
 // Returns the model as it's trained at once, as it's taught a sample at a time, and once loaded.
 fn models_of(training: Training) -> List<Model> {
-  samples = training.samples.map(sample => sample.join(" "))
+  samples = training.samples.map(sample => written_out(sample))
   var taught = accents.train([], training.capitals)
   for sample in samples { taught.teach([sample]) }
   [accents.train(samples, training.capitals), taught, accents.load(taught.save())]
 }
 
-fn expect_agreement(training: Training, words: [Text], threshold: Strength, list: [Text] = []) {
+fn expect_agreement(
+  training: Training,
+  words: [Text],
+  threshold: Strength,
+  list: [List<Text>] = [],
+) {
   var expected = Restored { text: "", decisions: [] }
   for at in 0..words.size {
-    if at > 0 { expected.text.add(" ") }
+    if at > 0 and words[at - 1] != `{` and words[at] != "=" { expected.text.add(" ") }
     restore_word(edit expected, training, words, at, threshold, list)
   }
 
+  entries = list.map(entry => written_out(entry))
   for model in models_of(training) {
-    expect model.restore(words.join(" "), threshold, list) == expected
+    expect model.restore(written_out(words), threshold, entries) == expected
   }
 }
 
@@ -392,7 +419,7 @@ test "they agree with a list of house spellings" (
   percent: Percent,
 ) {
   training = Training { samples: samples.map(sample => texts(sample)) }
-  list = entries.map(entry => texts(entry).join(" "))
+  list = entries.map(entry => texts(entry))
   typed = texts(sentence)
   for words in [typed, typed.map(word => bare(word))] {
     expect_agreement(training, words, F64(percent) / 100.0, list)
@@ -403,12 +430,25 @@ test "they agree on listed words in any capitals, Turkish and Greek among them" 
   var rng = random.new(seed)
   for alphabet in ["iıIİnÑ", "iIn", "ηήΗΉΝ"] {
     samples: List<List<Text>> = [words_from(edit rng, 12, alphabet)]
-    list = List.filled_by(4, _ => words_from(edit rng, 2, alphabet).join(" "))
+    list = List.filled_by(4, _ => words_from(edit rng, 2, alphabet))
     typed = words_from(edit rng, 12, alphabet)
     for capitals in Capitals.all {
       expect_agreement(Training { samples, capitals }, typed, rng.float(), list)
     }
   }
+}
+
+fn drawn(edit rng: random.Rng, size: Size, words: Str) -> List<Text> {
+  choices = words.words().list()
+  List.filled_by(size, _ => copy choices[rng.below(choices.size)])
+}
+
+test "they agree on names in markup, and on the words beside them" (seed: u32) {
+  var rng = random.new(seed)
+  words = `{ = . ña na ná ñaná nana ΉΝ ήν`
+  samples: List<List<Text>> = [drawn(edit rng, 40, words)]
+  list: List<List<Text>> = [drawn(edit rng, 3, words)]
+  expect_agreement(Training { samples }, drawn(edit rng, 20, words), rng.float(), list)
 }
 
 test "the order of the samples doesn't matter" (samples: Sentences, sentence: Sentence) {

@@ -70,12 +70,37 @@ fn Sentences.next_token(edit self) -> Token? {
   @at = if starts_name(first) { run_end(@text, after_first, continues_name) } else { after_first }
   typed = @text[start..@at]
   key = if unicode.is_digit(first) { copy number_key } else { key_of(plain_quote(typed)) }
-  Token { start, end: @at, key, kind: kind_of(typed) }
+  Token { start, end: @at, key, kind: kind_of(@text[..start], typed, @text[@at..]) }
 }
 
-fn kind_of(token: Str) -> Kind {
+fn kind_of(before: Str, token: Str, after: Str) -> Kind {
   if not (starts_where(token, is_letter) and token.chars.all(continues_word)) { return :other }
+  if is_markup_name(before, token, after) { return :other }
   if letters.is_greek_in_capitals(token) { :greek_in_capitals } else { :word }
+}
+
+// An accent would break a placeholder, an entity, an attribute or a tag.
+fn is_markup_name(before: Str, word: Str, after: Str) -> Bool {
+  (_, next) = unicode.split_prefix_where(after, is_invisible)
+  if next.starts_with("=") { return true }
+
+  var rest = before
+  match pop_visible(edit rest) {
+    some('{' | '$' | '&') => true
+    some('(') => pop_visible(edit rest) == '%'
+    some('<') => pop_visible(edit rest) != '<' and starts_where(word, unicode.is_lower)
+    some('/') => pop_visible(edit rest) == '<' and starts_where(word, unicode.is_lower)
+    else => false
+  }
+}
+
+// Removes and returns the last character that a reader sees.
+fn pop_visible(edit text: Str) -> Char? {
+  while text.next_back() is some(c) {
+    if not is_invisible(c) { return c }
+  }
+
+  none
 }
 
 // I, İ, ı and i all have the key i, so keys are the same with Turkish capitals as without.

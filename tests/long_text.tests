@@ -30,6 +30,13 @@ test "an address may begin with very many dots or brackets" {
   expect accents.train(["ñ"]).restore("{typed} n").text == "{typed} ñ"
 }
 
+// This has the same limit on steps.
+test "very many invisible characters may come between a name and its marks" {
+  hidden = each("\u{ad}", "\u{200b}").repeat(times)
+  typed = "%{hidden}({hidden}n n{hidden}= "
+  expect accents.train(["ñ"]).restore("{typed}n").text == "{typed}ñ"
+}
+
 // Text from the web may have "Zalgo" letters, each with its own heap of accents.
 fn heap(number: Int) -> Text {
   Text.from_chars([0, 1, 2].map(place => Char(u32(0x300 + number / 50.pow(place) % 50))))

@@ -1,4 +1,5 @@
-// Tries Greek words in capitals, which are written without their accents.
+// Tries Greek words in capitals, which are written without their accents, and those that already
+// have their accent.
 
 import accents { Capitals, Restored }
 import unicode
@@ -60,4 +61,21 @@ test "every Greek capital, and no other letter, makes a word that's left alone" 
 test "a single capital is one letter, whatever accents or invisible characters follow it" {
   sample = each("Ή", "Η\u{301}", "Η\u{ad}\u{301}\u{ad}")
   expect accents.train([sample]).restore("Η Η\u{ad} η").text == "Ή Ή\u{ad} ή"
+}
+
+test "an unseen word that has its tonos stays as typed, and isn't reported" {
+  typed = each("διδάσκω", "διδα\u{301}σκω")
+  expect accents.train(["δίνω"]).restore(typed) == Restored { text: typed, decisions: [] }
+}
+
+test "an unseen word without a tonos is decided by its letters" {
+  restored = accents.train(["δίνω"]).restore("διδασκω")
+  expect restored.text == "δίδασκω"
+  expect restored.changes().map(change => (change.start, change.end)) == [(2, 4)]
+  expect accents.train(["día"]).restore("médico").text == "médíco"
+}
+
+test "a known or a listed word may gain a second tonos" {
+  expect accents.train(["πρόσωπό"]).restore("πρόσωπο").text == "πρόσωπό"
+  expect accents.train([]).restore("πρόσωπο", house_spellings: ["πρόσωπό"]).text == "πρόσωπό"
 }

@@ -119,6 +119,20 @@ pub fn is_greek_in_capitals(word: Str) -> Bool {
     and split(word).size >= 2
 }
 
+// Whether the word has a Greek vowel with an acute, which marks the one syllable that's stressed.
+pub fn has_tonos(word: Str) -> Bool {
+  not word.bytes.is_ascii() and split(word).any(letter => is_stressed_greek_vowel(letter))
+}
+
+fn is_stressed_greek_vowel(letter: Str) -> Bool {
+  if bare_char(letter) is not none { return false }
+
+  var parts = unicode.nfd(letter)[..]
+  parts.next_char() is some(vowel)
+    and unicode.lower_char(vowel) is 'α' | 'ε' | 'η' | 'ι' | 'ο' | 'υ' | 'ω'
+    and parts.contains("\u{301}")
+}
+
 // Returns what's visible of the word, in lower case and with its accents composed, which is how
 // spellings are compared.
 pub fn spelling(word: Str, capitals: Capitals) -> Text {

@@ -42,7 +42,10 @@ spec fn Model.token_rulings(
     return if letters.agrees(typed, spelling) { [house_ruling(token, spelling)] } else { [] }
   }
 
-  known = @words.get(token.key) else return @letter_rulings(token, letters.split(typed))
+  known = @words.get(token.key) else {
+    return if letters.has_tonos(typed) { [] } else { @letter_rulings(token, letters.split(typed)) }
+  }
+
   rule = word_rule(known, typed, clues.around_word(sentence, at), @capitals) else return []
   [Ruling { start: token.start, end: token.end, rule }]
 }

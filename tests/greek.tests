@@ -79,3 +79,45 @@ test "a known or a listed word may gain a second tonos" {
   expect accents.train(["πρόσωπό"]).restore("πρόσωπο").text == "πρόσωπό"
   expect accents.train([]).restore("πρόσωπο", house_spellings: ["πρόσωπό"]).text == "πρόσωπό"
 }
+
+// Whether Unicode takes this letter apart into a Greek vowel and accents that include an acute.
+fn is_stressed(letter: Str) -> Bool {
+  parts = unicode.nfd(letter).char_list()
+  "αεηιουωΑΕΗΙΟΥΩ".contains("{parts[0]}") and parts.has('\u{301}')
+}
+
+// `model` gives every n of an unseen word a tilde.
+fn expect_kept_if_stressed(model: accents.Model, letter: Str) {
+  for typed in ["n{letter}", "{letter}n"] {
+    restored = model.restore(typed)
+    if is_stressed(letter) {
+      expect restored == Restored { text: typed, decisions: [] }
+    } else {
+      expect restored.text == typed.replace("n", "ñ")
+    }
+  }
+}
+
+test "a Greek vowel with an acute, and no other letter, keeps letter clues from its word" {
+  set_time_limit(120s)
+  model = accents.train(["ñ"])
+  for code in 0x80..=0x10_ffff {
+    c = Char.of(u32(code)) else continue
+    if not unicode.is_letter(c) or unicode.is_default_ignorable(c) { continue }
+
+    expect_kept_if_stressed(model, "{c}")
+    expect_kept_if_stressed(model, "{c}\u{301}")
+  }
+}
+
+test "the acute may be written in any way, among other accents and invisible characters" {
+  model = accents.train(["ñ"], each(Capitals.all))
+  (vowel, between) = (each("ι", "Υ", "ἀ"), each("", "\u{308}", "\u{ad}"))
+  for code in 0x300..=0x36f {
+    expect_kept_if_stressed(model, "{vowel}{between}{Char(u32(code))}")
+  }
+}
+
+test "an acute on another letter of the word doesn't count for its Greek vowel" {
+  expect accents.train(["ñ"]).restore("nαé nαλ\u{301}").text == "ñαé ñαλ\u{301}"
+}

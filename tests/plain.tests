@@ -288,6 +288,8 @@ fn restore_word(
       threshold,
       capitals,
     )
+  } else if typed.contains("ή") or typed.contains("Ή") {
+    restored.text.add(typed)
   } else {
     for i, c in typed.char_list() {
       letter = "{c}"

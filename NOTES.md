@@ -20,7 +20,7 @@ These hold with Turkish capitals and without, and with any list of house spellin
 
 ## Other rules
 - An accent is any mark from U+0300 to U+036F, whether it follows its letter or is composed with it, and also what sets ł, đ, ø, ħ, ŧ and ı apart from l, d, o, h, t and i. So ñ, ç and Cyrillic й are accented letters, and ß, æ and œ aren't.
-- A word that has an accent may gain another, so "compañia" becomes "compañía". A letter that has an accent is never touched, and a clue that contradicts it doesn't match.
+- A word that has an accent may gain another, so "compañia" becomes "compañía", unless it's an unseen word that has a Greek vowel with an acute. That acute may be among other accents, as in ΐ or ἄ, but a grave or a circumflex doesn't count. A letter that has an accent is never touched, and a clue that contradicts it doesn't match.
 - Each letter of an unseen word has its own deciding clue, and meets the threshold by itself. So such a word can gain one accent and not another.
 - Context stops at `.`, `!`, `?` and `…`, and at the end of a sample. A line break is just a space.
 - Those marks don't stop it inside an address, but they do at the end of one, even before a closing quote or bracket.

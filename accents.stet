@@ -103,8 +103,8 @@ pub fn Restored.changes(self) -> List<Decision> {
 
 // Puts the accents back. The strongest clue that matches decides each word, and if it's below the
 // threshold, the word stays as it was typed. A word that wasn't in the samples is decided in the
-// same way, a letter at a time. But a word that's in `house_spellings`, whatever its case and
-// accents, takes its accents from there alone.
+// same way, a letter at a time, unless it's Greek and has its tonos. But a word that's in
+// `house_spellings`, whatever its case and accents, takes its accents from there alone.
 pub fn Model.restore(
   self,
   text: Str,
@@ -160,7 +160,7 @@ pub fn Model.restore(
         if decide_word(known, text, sentence, at, threshold, @capitals) is some(decision) {
           made.push(decision)
         }
-      } else {
+      } else if not letters.has_tonos(text[token.start..token.end]) {
         made.append(@decide_letters(text, token, threshold))
       }
     }

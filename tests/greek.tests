@@ -51,6 +51,10 @@ test "every Greek capital, and no other letter, makes a word that's left alone" 
       typed = "Α{c} {c}Α\u{ad} Α\u{ad}{unicode.nfd("{c}")}Α"
       expect model.restore(typed, 0.0) == Restored { text: typed, decisions: [] }
       expect accents.train([typed, "ΆΆ{c}"]).restore("α α{c}", 0.0).decisions.is_empty()
+    } else if is_stressed("{c}") {
+      // Letter clues don't apply to a word that has its tonos, but a list still does.
+      expect model.restore("Α{c}", house_spellings: ["ά{c}"]).text.starts_with("Ά")
+      expect model.restore("{c}Α", house_spellings: ["{c}ά"]).text.ends_with("Ά")
     } else {
       expect model.restore("Α{c}").text.starts_with("Ά")
       expect model.restore("{c}Α").text.ends_with("Ά")

@@ -1,6 +1,7 @@
 // Tries Roman numerals, which have no accents or dots in any language.
 
-import accents { Restored }
+import accents { Capitals, Restored }
+import unicode
 
 test "a numeral gains no dot with Turkish capitals, though a word does" {
   restored = accents.train(["iki bir"], capitals: :turkish).restore("II. Mehmet, XIX. IKI")
@@ -24,4 +25,41 @@ test "a numeral stays as typed, and teaches no spelling" {
 test "the list doesn't reach a numeral" {
   expect accents.train(["VI ví"]).restore("VI", house_spellings: ["ví"])
     == Restored { text: "VI", decisions: [] }
+}
+
+fn is_numeral(word: Str) -> Bool {
+  seen = word.replace("\u{ad}", "")
+  seen.size >= 2 and seen.chars.all(c => c is 'I' | 'V' | 'X')
+}
+
+// Each of these is a numeral's letter, or only just isn't one.
+const letters = ["I", "V", "X", "L", "i", "x", "İ", "Í", "I\u{301}", "Ι", "I\u{ad}"]
+
+test "every short word is left alone if it's a numeral, and is learned and listed if it isn't" {
+  capitals = each(Capitals.all)
+  model = accents.train(["í ṽ ẍ"], capitals)
+  choices = letters.size
+  for size in 1..=3 {
+    for number in 0..choices.pow(size) {
+      word = List.filled_by(size, at => letters[number / choices.pow(at) % choices]).join("")
+      expect accents.train([word], capitals).rules(word).is_empty() == is_numeral(word)
+
+      small = unicode.lower_simple(accents.strip(word))
+      expect model.restore(small, 1.0, [word]).decisions.all(made => made.outcome == :too_weak)
+        == is_numeral(word)
+
+      if is_numeral(word) {
+        list: List<Text> = [small.replace("i", "í")]
+        expect model.restore(word, 0.0) == Restored { text: word, decisions: [] }
+        expect model.restore(word, 0.0, list) == Restored { text: word, decisions: [] }
+      }
+    }
+  }
+}
+
+test "a numeral is still a neighbor in another word's clues, by itself and by its ending" {
+  model = accents.train(["XVI él. el sol. el mar."])
+  expect model.restore("XVI el").changes().map(change => change.rule.clue)
+    == [:previous_word("xvi")]
+  expect model.restore("II el").changes().map(change => change.rule.clue) == [:previous_ending("i")]
 }

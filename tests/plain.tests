@@ -66,6 +66,10 @@ fn is_greek_in_capitals(word: Str) -> Bool {
   word.char_count() >= 2 and bare(word).chars.all(c => c is 'Α'..='Ω')
 }
 
+fn is_roman_numeral(word: Str) -> Bool {
+  word.char_count() >= 2 and word.chars.all(c => c is 'I' | 'V' | 'X')
+}
+
 // There's a space between words, but none after a brace or before an equals sign.
 fn written_out(words: [Text]) -> Text { words.join(" ").replace(`{ `, `{`).replace(" =", "=") }
 
@@ -74,7 +78,7 @@ fn is_markup_name(words: [Text], at: Int) -> Bool {
 }
 
 fn is_left_alone(words: [Text], at: Int) -> Bool {
-  is_greek_in_capitals(words[at]) or is_markup_name(words, at)
+  is_greek_in_capitals(words[at]) or is_roman_numeral(words[at]) or is_markup_name(words, at)
 }
 
 // Returns the words that teach a spelling.
@@ -414,6 +418,14 @@ test "they agree on Greek words in capitals, and on the words beside them" (seed
   }
 }
 
+test "they agree on Roman numerals, and on the words beside them" (seed: u32, capitals: Capitals) {
+  var rng = random.new(seed)
+  samples: List<List<Text>> = [words_from(edit rng, 30, "IIVXıİ")]
+  list: List<List<Text>> = [words_from(edit rng, 3, "IVı")]
+  typed = words_from(edit rng, 20, "IIVXi")
+  expect_agreement(Training { samples, capitals }, typed, rng.float(), list)
+}
+
 test "they agree with a list of house spellings" (
   samples: Sentences,
   sentence: Sentence,
@@ -447,7 +459,7 @@ fn drawn(edit rng: random.Rng, size: Size, words: Str) -> List<Text> {
 
 test "they agree on names in markup, and on the words beside them" (seed: u32) {
   var rng = random.new(seed)
-  words = `{ = . ña na ná ñaná nana ΉΝ ήν`
+  words = `{ = . ña na ná ñaná nana ΉΝ ήν XI`
   samples: List<List<Text>> = [drawn(edit rng, 40, words)]
   list: List<List<Text>> = [drawn(edit rng, 3, words)]
   expect_agreement(Training { samples }, drawn(edit rng, 20, words), rng.float(), list)

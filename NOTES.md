@@ -10,11 +10,11 @@ These hold with Turkish capitals and without, and with any list of house spellin
 3. The strongest clue that matches decides.
 4. A word stays as I typed it if that clue is below my threshold.
 5. Every change is reported, with its clue and that clue's strength.
-6. An address, a name in markup or a Greek word in capitals comes back exactly as I typed it, and teaches no spelling.
+6. An address, a name in markup, a Greek word in capitals or a Roman numeral comes back exactly as I typed it, and teaches no spelling.
 7. However a model came about, by any run of training, teaching, saving and loading, it answers alike with one trained at once on the same samples. That means the same text and decisions, field for field, for every text, threshold and list, and the same ambiguous words and ranked clues, in the same order. The one exception is in rule 10.
 8. Bad bytes never crash my program, and a damaged model is never used. Bytes that were forged with care may load, but that model keeps rules 1 to 6, and no use of it panics.
 9. A saved model holds none of my samples' addresses, and none of what counts as `<number>`. Swapping one for another of its kind changes no byte. The one exception is in rule 10.
-10. A model that any release saved loads in every later one, and can be taught and saved again. If it was saved before the rules for paths and markup, it keeps what it learned then, and anything that it held. README.md has to say that training again clears it.
+10. A model that any release saved loads in every later one, and can be taught and saved again. If it was saved before the rules for paths, markup and Roman numerals, it keeps what it learned then, and anything that it held. README.md has to say that training again clears it.
 11. A listed word never gains an accent that my list doesn't give it.
 12. Words that aren't on my list get the same text and decisions as they do without it.
 
@@ -25,7 +25,7 @@ These hold with Turkish capitals and without, and with any list of house spellin
 - Context stops at `.`, `!`, `?` and `…`, and at the end of a sample. A line break is just a space.
 - Those marks don't stop it inside an address, but they do at the end of one, even before a closing quote or bracket.
 - An accented letter isn't one from a to z, even if its accent is combining, so "llegó.él" isn't an address. The letter or digit after a path's slash or backslash may be of any script or case, the quotes before a slash are Unicode's, and `;base64,` has to be in small letters.
-- A name in markup counts as a word in its neighbors' clues, but its endings don't, and it's saved without its accents. That goes for one in Greek capitals too. A tag's small letter may be of any script.
+- A name in markup counts as a word in its neighbors' clues, but its endings don't, and it's saved without its accents. That goes for one that's in Greek capitals or is a Roman numeral too. A tag's small letter may be of any script.
 - Invisible characters, a zero-width space among them, don't count when a word is said to be directly beside a mark.
 - An apostrophe or a hyphen separates words. In a clue, typographic quotes and apostrophes count as `"` and `'`. No other mark counts as its plain form, so a clue learned beside ¿, … or — doesn't match text that leaves it out or has ... or - for it.
 - An invisible character, such as a soft hyphen or a byte order mark, is kept and has no effect on any clue. A decision covers those that follow its letters. A zero-width space separates words.
@@ -35,7 +35,7 @@ These hold with Turkish capitals and without, and with any list of house spellin
 - Of two equally strong clues, the one whose kind comes first in `Clue` decides, and of two endings, the shorter. Tied clues that can't hold at the same place are listed by `rules` in the order that the samples have them.
 - A known word whose typed accents agree with no matching clue stays as typed, and isn't reported.
 - A listed word whose typed accents contradict its house spelling stays as typed, and isn't reported. It gains nothing from the list, the samples or an earlier entry.
-- An address, a name in markup or a Greek word in capitals lists nothing in an entry, and the list doesn't reach one in the text.
+- An address, a name in markup, a Greek word in capitals or a Roman numeral lists nothing in an entry, and the list doesn't reach one in the text.
 - With Turkish capitals, a listed i is a dotted one. So with "Vim" listed, "VIM" becomes "VİM", and that dot counts as given by the list.
 - Of two equally strong windows of letters, the narrower decides, and then the one that reaches less far back.
 - Letter clues are learned from each distinct spelling once, however often the samples use it.

@@ -3,9 +3,9 @@
 import unicode
 import ./letters { is_invisible }
 
-// Only a `word` is learned from or restored. Greek leaves the accent off a word in capitals, so one
-// of those only serves as another word's neighbor.
-pub type Kind = word | greek_in_capitals | other
+// Only a `word` is learned from or restored. A Greek word in capitals or a Roman numeral is written
+// without accents, so it only serves as another word's neighbor.
+pub type Kind = word | neighbor_only | other
 
 // `start` and `end` are byte offsets. `key` is how a clue refers to the token. For a word, that's
 // in lower case and has no accents, so that it's the same in a sample as in typed text.
@@ -76,7 +76,13 @@ fn Sentences.next_token(edit self) -> Token? {
 fn kind_of(before: Str, token: Str, after: Str) -> Kind {
   if not (starts_where(token, is_letter) and token.chars.all(continues_word)) { return :other }
   if is_markup_name(before, token, after) { return :other }
-  if letters.is_greek_in_capitals(token) { :greek_in_capitals } else { :word }
+  if letters.is_greek_in_capitals(token) or is_roman_numeral(token) { return :neighbor_only }
+  :word
+}
+
+// L, C, D and M don't count, so words such as MI and DIVIDI are still restored.
+fn is_roman_numeral(word: Str) -> Bool {
+  word.chars.all(c => c is 'I' | 'V' | 'X' or is_invisible(c)) and letters.split(word).size >= 2
 }
 
 // An accent would break a placeholder, an entity, an attribute or a tag.

@@ -42,11 +42,14 @@ test "every short word is left alone if it's a numeral, and is learned and liste
   for size in 1..=3 {
     for number in 0..choices.pow(size) {
       word = List.filled_by(size, at => letters[number / choices.pow(at) % choices]).join("")
-      expect accents.train([word], capitals).rules(word).is_empty() == is_numeral(word)
+
+      // The other two are Greek words in capitals.
+      is_left_alone = is_numeral(word) or word is "ΙΙ" | "ΙΙΙ"
+      expect accents.train([word], capitals).rules(word).is_empty() == is_left_alone
 
       small = unicode.lower_simple(accents.strip(word))
       expect model.restore(small, 1.0, [word]).decisions.all(made => made.outcome == :too_weak)
-        == is_numeral(word)
+        == is_left_alone
 
       if is_numeral(word) {
         list: List<Text> = [small.replace("i", "í")]

@@ -320,7 +320,9 @@ fn unless_for(typed: Str, rule: Rule?) -> Rule? {
 fn models_of(training: Training) -> List<Model> {
   samples = training.samples.map(sample => written_out(sample))
   var taught = accents.train([], training.capitals)
-  for sample in samples { taught.teach([sample]) }
+
+  // An i with a combining dot teaches what İ does.
+  for sample in samples { taught.teach([sample.replace("İ", "i\u{307}")]) }
   [accents.train(samples, training.capitals), taught, accents.load(taught.save())]
 }
 

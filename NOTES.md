@@ -14,7 +14,7 @@ These hold with Turkish capitals and without, and with any list of house spellin
 7. However a model came about, by any run of training, teaching, saving and loading, it answers alike with one trained at once on the same samples. That means the same text and decisions, field for field, for every text, threshold and list, and the same ambiguous words and ranked clues, in the same order. The one exception is in rule 10.
 8. Bad bytes never crash my program, and a damaged model is never used. Bytes that were forged with care may load, but that model keeps rules 1 to 6, and no use of it panics.
 9. A saved model holds none of my samples' addresses, and none of what counts as `<number>`. Swapping one for another of its kind changes no byte. The one exception is in rule 10.
-10. A model that any release saved loads in every later one, and can be taught and saved again. If it was saved before the rules for paths, markup and Roman numerals, it keeps what it learned then, and anything that it held. README.md has to say that training again clears it.
+10. A model that any release saved loads in every later one, and can be taught and saved again. If it was saved before the rules for paths, markup, Roman numerals and a dotted i, it keeps what it learned then, and anything that it held. README.md has to say that training again clears it.
 11. A listed word never gains an accent that my list doesn't give it.
 12. Words that aren't on my list get the same text and decisions as they do without it.
 
@@ -30,6 +30,8 @@ These hold with Turkish capitals and without, and with any list of house spellin
 - An apostrophe or a hyphen separates words. In a clue, typographic quotes and apostrophes count as `"` and `'`. No other mark counts as its plain form, so a clue learned beside ¿, … or — doesn't match text that leaves it out or has ... or - for it.
 - An invisible character, such as a soft hyphen or a byte order mark, is kept and has no effect on any clue. A decision covers those that follow its letters. A zero-width space separates words.
 - With Turkish capitals, only a bare I is the capital of ı, so Î is still the capital of î. An I of an unseen word whose clue is for ı is right as typed, and isn't reported.
+- İ with a combining dot spells a plain i too. A typed i with that dot is a typed accent, as İ is, so a clue for ı doesn't match it.
+- In a model that learned the dot as an accent, a typed i with that dot still matches those spellings.
 - A capital Σ that ends a word counts as ς, and elsewhere as σ. One with a combining accent is always σ, except when a word is looked up in the list of house spellings.
 - Each clue stands for the spelling that it was seen with most. On a tie, that's the one that sorts first by code point, so a bare letter comes before an accented one.
 - Of two equally strong clues, the one whose kind comes first in `Clue` decides, and of two endings, the shorter. Tied clues that can't hold at the same place are listed by `rules` in the order that the samples have them.

@@ -228,7 +228,7 @@ fn decide_word(
   typed = text[token.start..token.end]
   found: List<Clue> = if known.is_ambiguous { clues.around_word(sentence, at) } else { [:usual] }
   rule = try known.list.strongest(found, spelling => letters.agrees(typed, spelling))
-  if not known.is_ambiguous and rule.spelling == letters.spelling(typed, capitals) { return none }
+  if not known.is_ambiguous and letters.is_spelled(typed, rule.spelling, capitals) { return none }
 
   decisions.decide(text, token.start, token.end, rule, threshold, capitals)
 }

@@ -133,9 +133,29 @@ fn is_stressed_greek_vowel(letter: Str) -> Bool {
     and parts.contains("\u{301}")
 }
 
-// Returns what's visible of the word, in lower case and with its accents composed, which is how
-// spellings are compared.
+// Returns the word in the form that spellings are learned and compared in.
 pub fn spelling(word: Str, capitals: Capitals) -> Text {
+  without_second_dots(lowered(word, capitals))
+}
+
+// Whether the word is typed in this spelling.
+pub fn is_spelled(typed: Str, wanted: Str, capitals: Capitals) -> Bool {
+  spells(lowered(typed, capitals), wanted)
+}
+
+// A model from an earlier release may have spellings that still have their second dots.
+fn spells(take small: Text, wanted: Str) -> Bool {
+  small == wanted or without_second_dots(small) == wanted
+}
+
+// Some tools write İ in lower case as an i and a combining dot, though an i has its dot already.
+fn without_second_dots(take small: Text) -> Text {
+  if small.bytes.is_ascii() or not small.contains("\u{307}") { return small }
+  split(small).map(letter => if letter == "i\u{307}" { "i" } else { letter }).join("")
+}
+
+// Returns what's visible of the word, in lower case and with its accents composed.
+fn lowered(word: Str, capitals: Capitals) -> Text {
   if word.bytes.is_ascii() and (capitals == :standard or not word.has('I')) {
     return word.lower_ascii()
   }
@@ -173,7 +193,8 @@ pub fn agrees(typed: Str, wanted: Str) -> Bool {
   wanted_letters = split(wanted)
   for at, letter in split(typed) {
     if bare_char(letter) is not none { continue }
-    if wanted_letters.get(at) != composed_lower(visible(letter))[..] { return false }
+    wanted_letter = wanted_letters.get(at) else return false
+    if not spells(composed_lower(visible(letter)), wanted_letter) { return false }
   }
 
   true

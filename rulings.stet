@@ -59,7 +59,11 @@ spec fn word_rule(known: KnownWord, typed: Str, holding: [Clue], capitals: Capit
   rule = try known.list.best_match(holding, spelling => letters.agrees(typed, spelling))
 
   // There's nothing to decide about a word that was typed in its only spelling.
-  if known.is_ambiguous or rule.spelling != letters.spelling(typed, capitals) { rule } else { none }
+  if known.is_ambiguous or not letters.is_spelled(typed, rule.spelling, capitals) {
+    rule
+  } else {
+    none
+  }
 }
 
 // `typed` is the first letters of the token, which is a word that wasn't in the samples.

@@ -52,6 +52,7 @@ test "a model keeps the dots that it learned, and a typed dot still matches them
   model = accents.load(dotted_model)
   expect model.ambiguous_words() == ["izmir"]
   expect model.restore("icin i\u{307}cin").text == "i\u{307}çin i\u{307}çin"
+  expect model.restore("i\u{307}çin").decisions.is_empty()
 }
 
 test "such a model can be taught the same words, and saved again" {

@@ -25,6 +25,7 @@ These hold with Turkish capitals and without, and with any list of house spellin
 - Context stops at `.`, `!`, `?` and `…`, and at the end of a sample. A line break is just a space.
 - Those marks don't stop it inside an address, but they do at the end of one, even before a closing quote or bracket.
 - An accented letter isn't one from a to z, even if its accent is combining, so "llegó.él" isn't an address. The letter or digit after a path's slash or backslash may be of any script or case, the quotes before a slash are Unicode's, and `;base64,` has to be in small letters.
+- A digit is a decimal one, of any script. A subscript isn't one, so "CO₂" may gain an accent.
 - A name in markup counts as a word in its neighbors' clues, but its endings don't, and it's saved without its accents. That goes for one that's in Greek capitals or is a Roman numeral too. A tag's small letter may be of any script.
 - Invisible characters, a zero-width space among them, don't count when a word is said to be directly beside a mark.
 - An apostrophe or a hyphen separates words. In a clue, typographic quotes and apostrophes count as `"` and `'`. No other mark counts as its plain form, so a clue learned beside ¿, … or — doesn't match text that leaves it out or has ... or - for it.
@@ -33,7 +34,7 @@ These hold with Turkish capitals and without, and with any list of house spellin
 - İ with a combining dot spells a plain i too. A typed i with that dot is a typed accent, as İ is, so a clue for ı doesn't match it.
 - In a model that learned the dot as an accent, a typed i with that dot still matches those spellings.
 - A capital Σ that ends a word counts as ς, and elsewhere as σ. One with a combining accent is always σ, except when a word is looked up in the list of house spellings.
-- Each clue stands for the spelling that it was seen with most. On a tie, that's the one that sorts first by code point, so a bare letter comes before an accented one.
+- Each clue stands for the spelling that it was seen with most. On a tie, that's the one that sorts first by code point alone, so an accented one may win, as ή does over η.
 - Of two equally strong clues, the one whose kind comes first in `Clue` decides, and of two endings, the shorter. Tied clues that can't hold at the same place are listed by `rules` in the order that the samples have them.
 - A known word whose typed accents agree with no matching clue stays as typed, and isn't reported.
 - A listed word whose typed accents contradict its house spelling stays as typed, and isn't reported. It gains nothing from the list, the samples or an earlier entry.
@@ -45,5 +46,5 @@ These hold with Turkish capitals and without, and with any list of house spellin
 - The same samples, in the same order and with the same capitals, are saved as the same bytes, however they were split between training and teaching. Saving a model that was just loaded gives the bytes that it came from.
 - Loading looks at the first eight bytes, then at the version, and then at the rest. So a model that's cut or changed within those eight is refused as not a saved model, and one whose version was raised as a newer format, even if damage did that.
 - Loading takes time and memory in proportion to the bytes given, whatever sizes they claim.
-- On 20 MB of prose, loading a model, and teaching it one more sentence, each take under half as long as training it, apart from one case that the owner has accepted, which README.md has to state: the samples had no accents, and the sentence gives many of their commonest words a second spelling.
-- A list of 10,000 house spellings doesn't make a long text noticeably slower.
+- On 20 MB of prose, loading a model, and teaching it one more sentence, each take under half as long as training it, apart from one case that the owner has accepted, which README.md has to state: any sentence that gives many of the commonest words a second spelling, whether or not the samples had accents.
+- A list of 10,000 house spellings doesn't make a long text noticeably slower, unless it has the text's commonest words. The text may then take about half as long again.

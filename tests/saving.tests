@@ -53,6 +53,11 @@ test "the bytes are the same whichever address or number a sample has, wherever 
   for saved in all { expect saved == all[0] }
 }
 
+test "a number stops at a hyphen, so what follows it is saved" {
+  saved = accents.train(["4F7K-QWER"]).save()
+  expect saved.contains("qwer") and not saved.contains("4f7k")
+}
+
 test "no bytes, and an ordinary text, aren't a saved model" {
   expect accents.load([]) fails :not_a_model
   expect accents.load("El niño está en la estación.") fails :not_a_model

@@ -31,6 +31,10 @@ test "a clue that was seen as often with two spellings is for the first by code 
     == "está"
 }
 
+test "the first spelling by code point may be the accented one" {
+  expect accents.train(["Η μέρα. Ή όχι."]).restore("Η ζωη", 0.5).text.starts_with("Ή")
+}
+
 test "the narrower window of letters decides, and then the one that reaches less far back" {
   expect deciding_clue("bcád", "fgah", "bcak") == :letters("c", "")
   expect deciding_clue("bác", "daf", "dac") == :letters("", "c")

@@ -54,6 +54,13 @@ test "a slash between two words doesn't make a path" {
   expect restored.changes().size == 4
 }
 
+test "a brace or an angle bracket comes before a path only at the start of its run of text" {
+  restored =
+    accents.train(["música"]).restore(`{/Musica} </Musica> x{/Musica} x</Musica> x</musica>`)
+  expect restored.text == `{/Musica} </Musica> x{/Música} x</Música> x</musica>`
+  expect restored.decisions.map(decision => (decision.start, decision.end)) == [(23, 29), (34, 40)]
+}
+
 test "a path that starts inside its run of text teaches no spelling, and isn't saved" {
   model = accents.train(["Mira ../../música/canción hoy."])
   expect model.restore("musica cancion") == Restored { text: "musica cancion", decisions: [] }

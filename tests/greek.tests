@@ -72,6 +72,15 @@ test "an unseen word that has its tonos stays as typed, and isn't reported" {
   expect accents.train(["δίνω"]).restore(typed) == Restored { text: typed, decisions: [] }
 }
 
+test "a grave isn't a tonos, so its word is reported when the threshold holds a letter back" {
+  typed = "διδάσκω διδ\u{1f70}σκω"
+  restored = accents.train(["δίνω"]).restore(typed, 1.0)
+  expect restored.text == typed
+  expect restored.decisions is [only]
+    and (only.start, only.end, only.outcome) == (17, 19, :too_weak)
+    and (only.rule.spelling, only.rule.hits, only.rule.cases) == ("ί", 1, 1)
+}
+
 test "an unseen word without a tonos is decided by its letters" {
   restored = accents.train(["δίνω"]).restore("διδασκω")
   expect restored.text == "δίδασκω"

@@ -72,6 +72,18 @@ test "an entry lists each of its words, and may have none" {
   expect outcomes(restored) == [:changed, :confirmed, :changed]
 }
 
+test "each word of an entry is listed everywhere, and not just in that phrase" {
+  model = accents.train(["Il va à Paris."])
+  typed = "Il va a Paris"
+  expect model.restore(typed).text == "Il va à Paris"
+  expect model.restore(typed, house_spellings: ["A Coruña"])
+    == Restored { text: typed, decisions: [confirmation(6, 7, "a", "a")] }
+
+  relisted = model.restore(typed, house_spellings: ["A Coruña", "à"])
+  expect relisted.text == "Il va à Paris"
+  expect relisted.decisions.map(decision => decision.rule) == [house_rule("à")]
+}
+
 test "a listed word is still a neighbor in another word's clues" {
   restored = accents.train(["El sol. Él canta."]).restore("el canta", house_spellings: ["cantá"])
   expect restored.text == "él cantá"
@@ -111,6 +123,12 @@ test "a listed word keeps the accents that were typed, and gains the rest" {
   expect restored.text == "compan\u{303}ía COMPAÑÍA"
   expect outcomes(restored) == [:changed, :confirmed]
   expect restored.decisions.all(decision => decision.rule == house_rule("compañía"))
+}
+
+test "a letter that's typed with one of its two accents doesn't get the other" {
+  restored = accents.train([]).restore("Viet Viêt", house_spellings: ["Việt"])
+  expect restored.text == "Việt Viêt"
+  expect restored.decisions.map(decision => (decision.start, decision.end)) == [(0, 4)]
 }
 
 test "a word that contradicts its house spelling gains nothing, and isn't reported" {

@@ -1,6 +1,6 @@
 // Tries Roman numerals, which have no accents or dots in any language.
 
-import accents { Capitals, Restored }
+import accents { Capitals, Clue, Restored }
 import unicode
 
 test "a numeral gains no dot with Turkish capitals, though a word does" {
@@ -65,4 +65,31 @@ test "a numeral is still a neighbor in another word's clues, by itself and by it
   expect model.restore("XVI el").changes().map(change => change.rule.clue)
     == [:previous_word("xvi")]
   expect model.restore("II el").changes().map(change => change.rule.clue) == [:previous_ending("i")]
+}
+
+test "a word with an L, C, D or M isn't a numeral" {
+  restored = accents.train(["mí dividí ví cí"]).restore("MI DIVIDI VI CI")
+  expect restored.text == "MÍ DIVIDÍ VI CÍ"
+  expect restored.decisions.map(decision => (decision.start, decision.end, decision.outcome))
+    == [(0, 2, :changed), (3, 9, :changed), (13, 15, :changed)]
+  expect accents.train(["lí"]).restore("LI").text == "LÍ"
+}
+
+test "a numeral that's a name in markup is a neighbor by itself, but not by its ending" {
+  model = accents.train(["XVI él. el sol. el mar."])
+  for (typed, written, clue) in [
+    ("$XVI el", "$XVI él", Clue.previous_word("xvi")),
+    ("II el", "II él", Clue.previous_ending("i")),
+  ] {
+    restored = model.restore(typed)
+    expect restored.text == written
+    expect restored.decisions.map(decision => decision.rule.clue) == [clue]
+  }
+
+  stays = model.restore("$II el")
+  expect stays.text == "$II el"
+  expect stays.decisions is [only]
+    and only.outcome == :too_weak
+    and (only.rule.clue, only.rule.spelling, only.rule.hits, only.rule.cases)
+      == (:usual, "el", 2, 3)
 }

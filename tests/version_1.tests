@@ -55,6 +55,20 @@ test "a model keeps the dots that it learned, and a typed dot still matches them
   expect model.restore("i\u{307}çin").decisions.is_empty()
 }
 
+test "a typed dot matches a spelling that such a model is taught without one" {
+  var taught = accents.load(dotted_model)
+  taught.teach(["için", "için"])
+  model = accents.load(taught.save())
+  expect model.ambiguous_words() == ["icin", "izmir"]
+
+  (typed, written) = each(("icin", "için"), ("i\u{307}cin", "i\u{307}çin"))
+  restored = model.restore(typed)
+  expect restored.text == written
+  expect restored.decisions is [only]
+    and (only.rule.spelling, only.rule.clue) == ("için", :previous_word("<start>"))
+    and (only.rule.hits, only.rule.cases) == (2, 2)
+}
+
 test "such a model can be taught the same words, and saved again" {
   saved = each(dotted_model, names_model)
   var model = accents.load(saved)

@@ -1,6 +1,8 @@
 // Splits text into sentences, and each of those into words, numbers and punctuation.
 
 import unicode
+import ./addresses { is_address }
+import ./characters { is_closer, is_letter, is_letter_or_digit, is_mark, starts_where }
 import ./letters { is_invisible }
 
 // Only a `word` is learned from or restored. A Greek word in capitals or a Roman numeral is written
@@ -69,7 +71,7 @@ fn Sentences.next_token(edit self) -> Token? {
 
   @at = if starts_name(first) { run_end(@text, after_first, continues_name) } else { after_first }
   typed = @text[start..@at]
-  key = if unicode.is_digit(first) { copy number_key } else { key_of(plain_quote(typed)) }
+  key = token_key(first, typed)
   Token { start, end: @at, key, kind: kind_of(@text[..start], typed, @text[@at..]) }
 }
 
@@ -109,26 +111,20 @@ fn pop_visible(edit text: Str) -> Char? {
   none
 }
 
+// `first` is the token's first character.
+fn token_key(first: Char, typed: Str) -> Text {
+  if unicode.is_digit(first) { return number_key }
+
+  // Well-written samples have typographic quotes, which the typed text probably lacks.
+  if characters.plain_quote(first) is some(quote) { "{quote}" } else { key_of(typed) }
+}
+
 // I, İ, ı and i all have the key i, so keys are the same with Turkish capitals as without.
 pub fn key_of(word: Str) -> Text {
   if word.bytes.is_ascii() {
     word.lower_ascii()
   } else {
     letters.strip(letters.spelling(word, :standard))
-  }
-}
-
-// Well-written samples have typographic quotes, which the typed text probably lacks.
-fn plain_quote(token: Str) -> Str {
-  match token {
-    "‘" | "’" | "‚" | "‛" | "‹" | "›" | "ʼ" => "'"
-    "“" | "”" | "„" | "\u{201f}" | "«" | "»" | "⹂" => "\""
-
-    // These are their East Asian forms.
-    "＇" | "『" | "』" | "﹃" | "﹄" => "'"
-    "「" | "」" | "﹁" | "﹂" | "｢" | "｣" => "\""
-    "\u{ff02}" | "\u{301d}" | "\u{301e}" | "\u{301f}" => "\""
-    else => token
   }
 }
 
@@ -154,71 +150,11 @@ fn run_end(text: Str, start: Size, is_part: fn(Char) -> Bool) -> Size {
   end
 }
 
-// An accent would break a web or e-mail address, a domain, a file name, a path or inline data.
-fn is_address(chunk: Str) -> Bool {
-  chunk.has('@')
-    or chunk.contains("://")
-    or (chunk.has('.') and (chunk.lower_ascii().contains("www.") or has_extension(chunk)))
-    or ((chunk.has('/') or chunk.has('\\')) and (has_path(chunk) or is_opened_path(chunk)))
-    or (chunk.has(';') and chunk.contains(";base64,"))
-}
-
-// Whether there's a lone dot before a letter from a to z, as in "camion.es" or "cancion.mp3".
-fn has_extension(chunk: Str) -> Bool {
-  for at, byte in chunk.bytes {
-    if byte != '.' or chunk.get(at - 1) == '.' { continue }
-
-    // An é isn't such a letter, whether its accent is composed or combining.
-    var rest = chunk[at + 1..]
-    if rest.next_char() is some('a'..='z') and not starts_where(rest, letters.is_accent) {
-      return true
-    }
-  }
-
-  false
-}
-
-// Whether a letter or a digit follows a backslash, or a slash that can't be joining two words.
-fn has_path(chunk: Str) -> Bool {
-  for at, byte in chunk.bytes {
-    if byte is not '/' | '\\' or not starts_where(chunk[at + 1..], is_letter_or_digit) { continue }
-
-    var before = chunk[..at]
-    previous = before.next_back() else return true
-    if byte == '\\' or is_quote(previous) or previous is '`' | '.' | '~' | '=' | ':' | '(' | '[' {
-      return true
-    }
-  }
-
-  false
-}
-
-// At the start of a chunk, any opening bracket may come before a path, as in "</musica>".
-fn is_opened_path(chunk: Str) -> Bool {
-  (_, path) = unicode.split_prefix_where(chunk, is_opener)
-  path.strip_prefix("/") is some(name) and starts_where(name, is_letter)
-}
-
-fn starts_where(text: Str, is_wanted: fn(Char) -> Bool) -> Bool {
-  var rest = text
-  rest.next_char() is some(first) and is_wanted(first)
-}
-
 // An address fills its chunk, unless a sentence ends there, as in "(see www.example.com.)".
 fn address_size(chunk: Str) -> Size {
   (address, _) =
     unicode.split_suffix_where(chunk, c => is_stop("{c}") or is_closer(c) or is_invisible(c))
   run_end(chunk, address.size, c => not is_stop("{c}"))
-}
-
-fn is_quote(c: Char) -> Bool { plain_quote("{c}") is "\"" | "'" }
-
-fn is_opener(c: Char) -> Bool {
-  is_quote(c) or c == '<' or unicode.category(c) == :open_punctuation
-}
-
-fn is_closer(c: Char) -> Bool {
-  is_quote(c) or c == '>' or unicode.category(c) == :close_punctuation
 }
 
 // A name is a word, or something like mp3 or max_size that has to be kept whole and left alone.
@@ -228,15 +164,6 @@ fn continues_name(c: Char) -> Bool { starts_name(c) or continues_word(c) }
 
 fn continues_word(c: Char) -> Bool {
   is_letter(c) or is_mark(c) or (is_invisible(c) and c != zero_width_space)
-}
-
-// Unicode counts this apostrophe as a letter, but it's typed as a plain one, which ends a word.
-fn is_letter(c: Char) -> Bool { unicode.is_letter(c) and c != 'ʼ' }
-
-fn is_letter_or_digit(c: Char) -> Bool { is_letter(c) or unicode.is_digit(c) }
-
-fn is_mark(c: Char) -> Bool {
-  c >= '\u{300}' and unicode.category(c) is :nonspacing_mark | :spacing_mark | :enclosing_mark
 }
 
 // The claims above are written in terms of these definitions.

@@ -31,6 +31,12 @@ test "an address may begin with very many dots or brackets" {
 }
 
 // This has the same limit on steps.
+test "very many slashes may follow very many brackets, and make no path" {
+  typed = "⟨".repeat(times) + "a/".repeat(times)
+  expect accents.train(["ñ"]).restore("{typed}n").text == "{typed}ñ"
+}
+
+// This has the same limit on steps.
 test "very many invisible characters may come between a name and its marks" {
   hidden = each("\u{ad}", "\u{200b}").repeat(times)
   typed = "%{hidden}({hidden}n n{hidden}= "

@@ -8,6 +8,7 @@ import ./clues
 import ./decisions
 import ./envelope
 import ./house { Spellings }
+import ./kinds { Kind }
 import ./letters
 import ./packing { Reader, Writer }
 import ./ranking { DecisionList, Tally }

@@ -1,13 +1,21 @@
 // Tells apart the kinds of character that a text is split by.
 
 import unicode
+import ./letters { is_invisible }
+
+const zero_width_space = '\u{200b}'
 
 // Unicode counts this apostrophe as a letter, but it's typed as a plain one, which ends a word.
 pub fn is_letter(c: Char) -> Bool { unicode.is_letter(c) and c != 'ʼ' }
 
 pub fn is_letter_or_digit(c: Char) -> Bool { is_letter(c) or unicode.is_digit(c) }
 
-pub fn is_mark(c: Char) -> Bool {
+// Whether this may follow a word's first letter.
+pub fn continues_word(c: Char) -> Bool {
+  is_letter(c) or is_mark(c) or (is_invisible(c) and c != zero_width_space)
+}
+
+fn is_mark(c: Char) -> Bool {
   c >= '\u{300}' and unicode.category(c) is :nonspacing_mark | :spacing_mark | :enclosing_mark
 }
 

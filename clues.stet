@@ -82,7 +82,7 @@ fn key_at(sentence: [Token], at: Int) -> Text {
 // An ending is never the whole word, which is a clue of its own.
 fn endings_at(sentence: [Token], at: Int) -> List<Text> {
   token = sentence.get(at) else return []
-  if token.kind is not :word | :neighbor_only { return [] }
+  if token.kind is not :word | :exempt_word { return [] }
 
   chars = token.key.char_list()
   var endings = List<Text>()

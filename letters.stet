@@ -113,12 +113,6 @@ pub fn bare_char(letter: Str) -> Char? {
   if rest.chars.all(is_invisible) and base(c) == c and not is_accent(c) { c } else { none }
 }
 
-// Whether the word has two or more letters, and each is a Greek capital, with accents or without.
-pub fn is_greek_in_capitals(word: Str) -> Bool {
-  word.chars.all(c => base(c) is 'Α'..='Ω' or is_accent(c) or is_invisible(c))
-    and split(word).size >= 2
-}
-
 // Whether the word has a Greek vowel with an acute, which marks the one syllable that's stressed.
 pub fn has_tonos(word: Str) -> Bool {
   not word.bytes.is_ascii() and split(word).any(letter => is_stressed_greek_vowel(letter))

@@ -16,7 +16,7 @@ part of accents
 
 // The number that's saved for each of these is its position.
 const saved_capitals: [Capitals; 2] = [:standard, :turkish]
-const saved_kinds: [tokens.Kind; 3] = [:word, :neighbor_only, :other]
+const saved_kinds: [Kind; 3] = [:word, :exempt_word, :other]
 
 fn is_short(entry: Entry) -> Bool {
   packing.is_short(entry.key) and packing.is_short(entry.spelling)

@@ -2,12 +2,9 @@
 
 import unicode
 import ./addresses { is_address }
-import ./characters { is_closer, is_letter, is_letter_or_digit, is_mark, starts_where }
+import ./characters { continues_word, is_closer, is_letter_or_digit }
+import ./kinds { Kind, kind_of }
 import ./letters { is_invisible }
-
-// Only a `word` is learned from or restored. A Greek word in capitals or a Roman numeral is written
-// without accents, so it only serves as another word's neighbor.
-pub type Kind = word | neighbor_only | other
 
 // `start` and `end` are byte offsets. `key` is how a clue refers to the token. For a word, that's
 // in lower case and has no accents, so that it's the same in a sample as in typed text.
@@ -15,7 +12,6 @@ pub data Token { start: Size, end: Size, key: Text, kind: Kind }
 
 const number_key = "<number>"
 const address_key = "<address>"
-const zero_width_space = '\u{200b}'
 
 // A chunk is a run of text between spaces. `chunk_end` is the end of the last one that was seen.
 pub type Sentences { text: Str, at: Size = 0, chunk_end: Size = 0 }
@@ -69,47 +65,21 @@ fn Sentences.next_token(edit self) -> Token? {
     }
   }
 
-  @at = if starts_name(first) { run_end(@text, after_first, continues_name) } else { after_first }
+  @at = if starts_alphanumeric(first) {
+    run_end(@text, after_first, continues_alphanumeric)
+  } else {
+    after_first
+  }
+
   typed = @text[start..@at]
   key = token_key(first, typed)
   Token { start, end: @at, key, kind: kind_of(@text[..start], typed, @text[@at..]) }
 }
 
-fn kind_of(before: Str, token: Str, after: Str) -> Kind {
-  if not (starts_where(token, is_letter) and token.chars.all(continues_word)) { return :other }
-  if is_markup_name(before, token, after) { return :other }
-  if letters.is_greek_in_capitals(token) or is_roman_numeral(token) { return :neighbor_only }
-  :word
-}
+// A word, a number, or something like mp3 or max_size is kept whole, as one token.
+fn starts_alphanumeric(c: Char) -> Bool { is_letter_or_digit(c) or c == '_' }
 
-// L, C, D and M don't count, so words such as MI and DIVIDI are still restored.
-fn is_roman_numeral(word: Str) -> Bool {
-  word.chars.all(c => c is 'I' | 'V' | 'X' or is_invisible(c)) and letters.split(word).size >= 2
-}
-
-// An accent would break a placeholder, an entity, an attribute or a tag.
-fn is_markup_name(before: Str, word: Str, after: Str) -> Bool {
-  (_, next) = unicode.split_prefix_where(after, is_invisible)
-  if next.starts_with("=") { return true }
-
-  var rest = before
-  match pop_visible(edit rest) {
-    some('{' | '$' | '&') => true
-    some('(') => pop_visible(edit rest) == '%'
-    some('<') => pop_visible(edit rest) != '<' and starts_where(word, unicode.is_lower)
-    some('/') => pop_visible(edit rest) == '<' and starts_where(word, unicode.is_lower)
-    else => false
-  }
-}
-
-// Removes and returns the last character that a reader sees.
-fn pop_visible(edit text: Str) -> Char? {
-  while text.next_back() is some(c) {
-    if not is_invisible(c) { return c }
-  }
-
-  none
-}
+fn continues_alphanumeric(c: Char) -> Bool { starts_alphanumeric(c) or continues_word(c) }
 
 // `first` is the token's first character.
 fn token_key(first: Char, typed: Str) -> Text {
@@ -155,15 +125,6 @@ fn address_size(chunk: Str) -> Size {
   (address, _) =
     unicode.split_suffix_where(chunk, c => is_stop("{c}") or is_closer(c) or is_invisible(c))
   run_end(chunk, address.size, c => not is_stop("{c}"))
-}
-
-// A name is a word, or something like mp3 or max_size that has to be kept whole and left alone.
-fn starts_name(c: Char) -> Bool { is_letter_or_digit(c) or c == '_' }
-
-fn continues_name(c: Char) -> Bool { starts_name(c) or continues_word(c) }
-
-fn continues_word(c: Char) -> Bool {
-  is_letter(c) or is_mark(c) or (is_invisible(c) and c != zero_width_space)
 }
 
 // The claims above are written in terms of these definitions.

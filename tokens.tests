@@ -58,7 +58,7 @@ test "a word's key has one character for each of its letters, whatever accents t
   set_time_limit(120s)
   for code in 0..=0x10_ffff {
     c = Char.of(u32(code)) else continue
-    if not continues_name(c) { continue }
+    if not continues_alphanumeric(c) { continue }
 
     word = "a{c}\u{301}b"
     expect key_of(word).char_count() == letters.split(word).size
@@ -123,8 +123,8 @@ test "only a letter or a digit makes a path of the slash or backslash before it"
   set_time_limit(120s)
   start = each("/", "X=/", `X\`)
   for c in printed_chars() {
-    is_name = (unicode.is_letter(c) and c != 'ʼ') or unicode.is_digit(c)
-    expect is_one_address("{start}{c}") == is_name
+    is_alphanumeric = (unicode.is_letter(c) and c != 'ʼ') or unicode.is_digit(c)
+    expect is_one_address("{start}{c}") == is_alphanumeric
   }
 }
 

@@ -1,8 +1,9 @@
 // Keeps as much of the samples as a clue can see. Any word may gain a second spelling later, and
 // its context in the old samples is then counted from here.
 
+import ./kinds { Kind }
 import ./letters { Capitals }
-import ./tokens { Kind, Token }
+import ./tokens { Token }
 
 // A token without its place. Only a `:word` has a spelling, so all that's kept of an address or a
 // number is the key that it shares with the others of its kind.

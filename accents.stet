@@ -12,6 +12,7 @@ import ./kinds { Kind }
 import ./letters
 import ./packing { Reader, Writer }
 import ./ranking { DecisionList, Tally }
+import ./spellings
 import ./tokens { Token }
 import ./training { KnownWord }
 import ./transcript { Entry, Transcript }
@@ -112,7 +113,7 @@ pub fn Model.restore(
   threshold: Strength = default_threshold,
   house_spellings: [Text] = [],
 ) -> Restored {
-  spec house_list = house.spellings(house_spellings, @capitals)
+  spec house_list = house.read_list(house_spellings, @capitals)
   spec due = @rulings(house_list, text, tokens.sentences(text).remaining())
 
   claim strip(result.text) == strip(text)
@@ -142,7 +143,7 @@ pub fn Model.restore(
     list_rules_alone(self, house_list, text, token)
   }
 
-  listed = house.spellings(house_spellings, @capitals)
+  listed = house.read_list(house_spellings, @capitals)
   var made = List<Decision>()
   for sentence in tokens.sentences(text) {
     invariant are_sound(made, text, threshold, @capitals)
@@ -187,7 +188,7 @@ fn decide_listed(
   threshold: Strength,
   capitals: Capitals,
 ) -> Decision? {
-  if not letters.agrees(text[token.start..token.end], spelling) { return none }
+  if not spellings.agrees(text[token.start..token.end], spelling) { return none }
   decisions.decide(text, token.start, token.end, house.rule_for(spelling), threshold, capitals)
 }
 
@@ -216,11 +217,11 @@ fn decide_word(
   claim if known.is_ambiguous and result is some(decision) {
     known.list.rules().has(decision.rule)
       and holding.has(decision.rule.clue)
-      and letters.agrees(word, decision.rule.spelling)
+      and spellings.agrees(word, decision.rule.spelling)
   }
 
   claim every rule in known.list.rules() {
-    if known.is_ambiguous and holding.has(rule.clue) and letters.agrees(word, rule.spelling) {
+    if known.is_ambiguous and holding.has(rule.clue) and spellings.agrees(word, rule.spelling) {
       result is some(decision) and decision.rule.strength >= rule.strength
     }
   }
@@ -228,8 +229,8 @@ fn decide_word(
   token = sentence[at]
   typed = text[token.start..token.end]
   found: List<Clue> = if known.is_ambiguous { clues.around_word(sentence, at) } else { [:usual] }
-  rule = try known.list.strongest(found, spelling => letters.agrees(typed, spelling))
-  if not known.is_ambiguous and letters.is_spelled(typed, rule.spelling, capitals) { return none }
+  rule = try known.list.strongest(found, spelling => spellings.agrees(typed, spelling))
+  if not known.is_ambiguous and spellings.is_spelled(typed, rule.spelling, capitals) { return none }
 
   decisions.decide(text, token.start, token.end, rule, threshold, capitals)
 }

@@ -2,12 +2,13 @@
 
 import ./letters { Capitals }
 import ./ranking { Rule }
+import ./spellings
 import ./tokens { Token }
 
 pub type Spellings { by_key: Map<Text, Text> }
 
 // Reads each entry as a sample is read. If a word is listed twice, the later spelling stands.
-pub fn spellings(entries: [Text], capitals: Capitals) -> Spellings {
+pub fn read_list(entries: [Text], capitals: Capitals) -> Spellings {
   claim if entries.is_empty() { identical(result, no_spellings()) }
 
   var by_key = Map<Text, Text>()
@@ -16,7 +17,7 @@ pub fn spellings(entries: [Text], capitals: Capitals) -> Spellings {
       for token in sentence {
         if token.kind != :word { continue }
         word = entry[token.start..token.end]
-        by_key[list_key(token, word)] = letters.spelling(word, capitals)
+        by_key[list_key(token, word)] = spellings.spelling_of(word, capitals)
       }
     }
   }

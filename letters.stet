@@ -13,6 +13,10 @@ pub type Capitals = standard | turkish
 // Whether this is the capital of ı.
 pub fn Capitals.is_dotless(self, c: Char) -> Bool { self == :turkish and c == 'I' }
 
+// Whether the word has that capital. No other ASCII letter needs Unicode's rules, so ASCII text
+// without it can take a shortcut.
+pub fn Capitals.has_dotless(self, word: Str) -> Bool { self == :turkish and word.has('I') }
+
 // Past this character, the only letters that are composed with an accent are those in `far_base`.
 const last_listed = 0x212b
 
@@ -127,73 +131,6 @@ fn is_stressed_greek_vowel(letter: Str) -> Bool {
     and parts.contains("\u{301}")
 }
 
-// Returns the word in the form that spellings are learned and compared in.
-pub fn spelling(word: Str, capitals: Capitals) -> Text {
-  without_second_dots(lowered(word, capitals))
-}
-
-// Whether the word is typed in this spelling.
-pub fn is_spelled(typed: Str, wanted: Str, capitals: Capitals) -> Bool {
-  spells(lowered(typed, capitals), wanted)
-}
-
-// A model from an earlier release may have spellings that still have their second dots.
-fn spells(take small: Text, wanted: Str) -> Bool {
-  small == wanted or without_second_dots(small) == wanted
-}
-
-// Some tools write İ in lower case as an i and a combining dot, though an i has its dot already.
-fn without_second_dots(take small: Text) -> Text {
-  if small.bytes.is_ascii() or not small.contains("\u{307}") { return small }
-  split(small).map(letter => if letter == "i\u{307}" { "i" } else { letter }).join("")
-}
-
-// Returns what's visible of the word, in lower case and with its accents composed.
-fn lowered(word: Str, capitals: Capitals) -> Text {
-  if word.bytes.is_ascii() and (capitals == :standard or not word.has('I')) {
-    return word.lower_ascii()
-  }
-
-  seen = visible(word)
-  parts = split(seen)
-  var spelled = ""
-  for at, letter in parts {
-    if bare_char(letter) is some(c) {
-      is_final_sigma = c == 'Σ' and 0 < at and at == parts.size - 1
-      small = if capitals.is_dotless(c) { 'ı' } else { unicode.lower_char(c) }
-      spelled.push_char(if is_final_sigma { 'ς' } else { small })
-    } else {
-      spelled.add(composed_lower(letter))
-    }
-  }
-
-  spelled
-}
-
-fn composed_lower(letter: Str) -> Text {
-  // It's composed twice, since İ and ǰ each have a composed form in only one case.
-  composed = unicode.nfc(unicode.lower_simple(unicode.nfc(letter)))
-
-  // Composing takes a few characters apart, such as U+0958, and one letter has to stay one.
-  var marks = composed[..]
-  _ = marks.next_char()
-  if marks.chars.all(c => is_accent(c)) { composed } else { unicode.lower_simple(letter) }
-}
-
-// Whether a spelling of the typed word has each of the accented letters that were typed.
-pub fn agrees(typed: Str, wanted: Str) -> Bool {
-  if typed.bytes.is_ascii() { return true }
-
-  wanted_letters = split(wanted)
-  for at, letter in split(typed) {
-    if bare_char(letter) is not none { continue }
-    wanted_letter = wanted_letters.get(at) else return false
-    if not spells(composed_lower(visible(letter)), wanted_letter) { return false }
-  }
-
-  true
-}
-
 // Gives each bare letter of the typed word the accents that it has in the wanted spelling. The
 // word's case, and the letters that already have accents, stay as they are.
 pub fn add_accents(typed: Str, wanted: Str, capitals: Capitals) -> Text {
@@ -201,7 +138,7 @@ pub fn add_accents(typed: Str, wanted: Str, capitals: Capitals) -> Text {
 
   // Most spellings have nothing to give, and a list of house spellings may bring every word here.
   proof gains_nothing(utf8_chars(typed))
-  if wanted.bytes.is_ascii() and (capitals == :standard or not typed.has('I')) { return typed }
+  if wanted.bytes.is_ascii() and not capitals.has_dotless(typed) { return typed }
 
   typed_letters = split(typed)
   wanted_letters = split(wanted)
@@ -219,15 +156,15 @@ pub fn add_accents(typed: Str, wanted: Str, capitals: Capitals) -> Text {
   written
 }
 
-// If the letter is bare, gives it the accents of `model`, which is a letter in lower case.
-fn accented_like(letter: Str, model: Str, capitals: Capitals) -> Text {
+// If the letter is bare, gives it the accents of `wanted`, which is a letter in lower case.
+fn accented_like(letter: Str, wanted: Str, capitals: Capitals) -> Text {
   claim only_gains_accents(letter, result)
 
   proof gains_nothing(utf8_chars(letter))
   bare = bare_char(letter) else return letter
   var invisible = letter
   _ = invisible.next_char()
-  written = accented(bare, model, capitals)
+  written = accented(bare, wanted, capitals)
 
   // The first character only gains accents, and the invisible ones after it gain nothing.
   prove utf8_chars(letter) == [Int(bare)] + utf8_chars(invisible)
@@ -235,19 +172,19 @@ fn accented_like(letter: Str, model: Str, capitals: Capitals) -> Text {
   written + invisible
 }
 
-// Returns the character with the accents of `model`, in its own case.
-fn accented(bare: Char, model: Str, capitals: Capitals) -> Text {
+// Returns the character with the accents of `wanted`, in its own case.
+fn accented(bare: Char, wanted: Str, capitals: Capitals) -> Text {
   claim if is_bare(Int(bare)) { gains([Int(bare)], utf8_chars(result)) }
 
-  if capitals.is_dotless(bare) and model == "i" { return "İ" }
+  if capitals.is_dotless(bare) and wanted == "i" { return "İ" }
 
-  chars = model.char_list()
+  chars = wanted.char_list()
   first = chars.first() else return Text.from_chars([bare])
   cased = if base(first) == bare { first } else { unicode.upper_char(first) }
   if base(cased) == bare and not is_accent(cased) { return with_marks(cased, chars) }
 
   // Some letters, such as ǰ, have no composed capital.
-  with_marks(bare, unicode.nfd(model).char_list())
+  with_marks(bare, unicode.nfd(wanted).char_list())
 }
 
 // Returns `first`, followed by the combining accents among `others`.

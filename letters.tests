@@ -1,3 +1,5 @@
+import ./spellings
+
 test strip {
   ""                      => ""
   "¿Dónde ESTÁ el niño?"  => "¿Donde ESTA el nino?"
@@ -28,9 +30,11 @@ const unstroked = "ldohtiLDOHT"
 
 test "a stroke is an accent, which is stripped, restored and kept" {
   expect strip(stroked) == unstroked
-  expect add_accents(unstroked, spelling(stroked, :standard), :standard) == stroked
+  expect add_accents(unstroked, spellings.spelling_of(stroked, :standard), :standard) == stroked
   expect add_accents(stroked, "ĺďóĥťíĺďóĥť", :standard) == stroked
-  for c in stroked.chars { expect not agrees("{c}", spelling(strip("{c}"), :standard)) }
+  for c in stroked.chars {
+    expect not spellings.agrees("{c}", spellings.spelling_of(strip("{c}"), :standard))
+  }
 }
 
 fn plainly_stripped(c: Char) -> Text {
@@ -56,31 +60,6 @@ test "every character of Unicode loses its accents and strokes, and nothing else
 
 expect split("n\u{303}u\u{323}\u{301}é") == ["n\u{303}", "u\u{323}\u{301}", "é"]
 expect split("").is_empty()
-
-test spelling {
-  "Σ", :standard               => "σ"
-  "ΣΕΙΣΜΌΣ", :standard         => "σεισμός"
-  "Esta", :standard            => "esta"
-  "ESTA\u{301}", :standard     => "está"
-  "ŁÓDŹ", :standard            => "łódź"
-  "I\u{307}zmir", :standard    => "izmir"
-  "J\u{30c}", :standard        => "ǰ"
-  "E\u{301}\u{323}", :standard => "ẹ\u{301}"
-  "Isik", :standard            => "isik"
-  "Isik", :turkish             => "ısik"
-  "IŞIK", :turkish             => "ışık"
-  "İZMI\u{307}R", :turkish     => "izmir"
-  "MİLLÎ", :turkish            => "millî"
-}
-
-test agrees {
-  "compania", "compañía"        => true
-  "COMPAÑIA", "compañía"        => true
-  "compan\u{303}ia", "compañía" => true
-  "está", "esta"                => false
-  "pèche", "pêche"              => false
-  "viêt", "việt"                => false
-}
 
 test add_accents {
   "Esta", "está", :standard                => "Está"

@@ -39,7 +39,7 @@ spec fn Model.token_rulings(
 
   typed = text.slice(token.start, token.end) else return []
   if listed.get(token, typed) is some(spelling) {
-    return if letters.agrees(typed, spelling) { [house_ruling(token, spelling)] } else { [] }
+    return if spellings.agrees(typed, spelling) { [house_ruling(token, spelling)] } else { [] }
   }
 
   known = @words.get(token.key) else {
@@ -56,10 +56,10 @@ spec fn house_ruling(token: Token, spelling: Text) -> Ruling {
 }
 
 spec fn word_rule(known: KnownWord, typed: Str, holding: [Clue], capitals: Capitals) -> Rule? {
-  rule = try known.list.best_match(holding, spelling => letters.agrees(typed, spelling))
+  rule = try known.list.best_match(holding, spelling => spellings.agrees(typed, spelling))
 
   // There's nothing to decide about a word that was typed in its only spelling.
-  if known.is_ambiguous or not letters.is_spelled(typed, rule.spelling, capitals) {
+  if known.is_ambiguous or not spellings.is_spelled(typed, rule.spelling, capitals) {
     rule
   } else {
     none

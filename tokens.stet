@@ -5,6 +5,7 @@ import ./addresses { is_address }
 import ./characters { continues_word, is_closer, is_letter_or_digit }
 import ./kinds { Kind, kind_of }
 import ./letters { is_invisible }
+import ./spellings
 
 // `start` and `end` are byte offsets. `key` is how a clue refers to the token. For a word, that's
 // in lower case and has no accents, so that it's the same in a sample as in typed text.
@@ -94,7 +95,7 @@ pub fn key_of(word: Str) -> Text {
   if word.bytes.is_ascii() {
     word.lower_ascii()
   } else {
-    letters.strip(letters.spelling(word, :standard))
+    letters.strip(spellings.spelling_of(word, :standard))
   }
 }
 

@@ -3,6 +3,7 @@
 
 import ./kinds { Kind }
 import ./letters { Capitals }
+import ./spellings
 import ./tokens { Token }
 
 // A token without its place. Only a `:word` has a spelling, so all that's kept of an address or a
@@ -21,7 +22,7 @@ pub fn Transcript.record(edit self, sample: Str, capitals: Capitals) {
 
 fn entry_of(token: Token, sample: Str, capitals: Capitals) -> Entry {
   typed = sample[token.start..token.end]
-  spelling = if token.kind == :word { letters.spelling(typed, capitals) } else { "" }
+  spelling = if token.kind == :word { spellings.spelling_of(typed, capitals) } else { "" }
   Entry { kind: token.kind, key: token.key, spelling }
 }
 

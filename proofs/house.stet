@@ -58,7 +58,7 @@ proof fn sentence_leaves_to_list(
 // A word that isn't listed is decided in the same places, and by the same rules, as with no list.
 pub proof fn list_spares_other_words(model: Model, text: Str, threshold: Strength, list: [Text]) {
   claim every word in tokens.sentences(text).tokens() {
-    if house.spellings(list, model.capitals) returns listed
+    if house.read_list(list, model.capitals) returns listed
         and model.restore(text, threshold, list) returns with_list
         and model.restore(text, threshold) returns without
         and listed_spelling(listed, text, word) is none {
@@ -68,7 +68,7 @@ pub proof fn list_spares_other_words(model: Model, text: Str, threshold: Strengt
       )
     }
   } by {
-    if house.spellings(list, model.capitals) returns listed {
+    if house.read_list(list, model.capitals) returns listed {
       text_spares(model, listed, text, word)
     }
   }

@@ -201,29 +201,17 @@ fn decide_word(
   threshold: Strength,
   capitals: Capitals,
 ) -> Decision? {
-  spec word = text[sentence[at].start..sentence[at].end]
   spec holding = clues.around_word(sentence, at)
 
   claim if result is some(decision) {
     decision.is_about(text) and decision.obeys(threshold) and decision.follows_rule(capitals)
   }
 
+  // This is what says that the strongest clue that matches decides.
   claim text.slice(sentence[at].start, sentence[at].end) is some(part)
     and identical(result?.rule, word_rule(known, part, holding, capitals))
   claim if result is some(decision) {
     decision.start == sentence[at].start and decision.end == sentence[at].end
-  }
-
-  claim if known.is_ambiguous and result is some(decision) {
-    known.list.rules().has(decision.rule)
-      and holding.has(decision.rule.clue)
-      and spellings.agrees(word, decision.rule.spelling)
-  }
-
-  claim every rule in known.list.rules() {
-    if known.is_ambiguous and holding.has(rule.clue) and spellings.agrees(word, rule.spelling) {
-      result is some(decision) and decision.rule.strength >= rule.strength
-    }
   }
 
   token = sentence[at]

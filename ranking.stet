@@ -90,16 +90,8 @@ pub fn DecisionList.ranked(self) -> List<Rule> {
 
 // Returns the strongest rule whose clue is among those found and whose spelling is allowed.
 pub fn DecisionList.strongest(self, found: [Clue], allows: fn(Str) -> Bool) -> Rule? {
+  // The claims on `best_match` say that it matches, and that no rule that matches outranks it.
   claim identical(result, @best_match(found, allows))
-  claim if result is some(chosen) {
-    @rules().has(chosen) and found.has(chosen.clue) and allows(chosen.spelling)
-  }
-
-  claim every rule in @rules() {
-    if found.has(rule.clue) and allows(rule.spelling) {
-      result is some(chosen) and chosen.outranks(rule)
-    }
-  }
 
   var best: Int? = none
   for clue in found {

@@ -2,19 +2,20 @@
 
 pub module
 
-part saving, rulings, proofs/house, proofs/rulings
+part saving, proofs/house
 
 import ./clues
-import ./decisions
+import ./decisions { followed }
 import ./envelope
 import ./house { Spellings }
 import ./kinds { Kind }
 import ./letters
 import ./packing { Reader, Writer }
 import ./ranking { DecisionList, Tally }
+import ./rulings { avoid, leave_to_list, listed_spelling, touching }
 import ./spellings
 import ./tokens { Token }
-import ./training { KnownWord }
+import ./training { KnownWord, Learned }
 import ./transcript { Entry, Transcript }
 
 pub type Capitals = letters.Capitals
@@ -32,21 +33,17 @@ pub const default_threshold: Strength = 0.75
 pub fn strip(text: Str) -> Text { letters.strip(text) }
 
 // What was learned about one language.
-pub type Model {
-  words: Map<Text, KnownWord>,
-  letters: Map<Char, DecisionList>,
-  capitals: Capitals,
-  transcript: Transcript,
-}
+pub type Model { learned: Learned, transcript: Transcript }
 
 // Learns from correctly written texts. Each may be anything from a sentence to a book.
 // For Turkish, pass `capitals: :turkish`, which the model then restores with too.
 pub fn train(samples: [Text], capitals: Capitals = :standard) -> Model {
-  var model = Model { words: Map(), letters: Map(), capitals, transcript: Transcript {} }
+  var learned = Learned { words: Map(), letters: Map(), capitals }
 
   // A Turkish I needs a clue for its dot, even if the samples have no ı.
-  if capitals == :turkish { model.letters['i'] = DecisionList {} }
+  if capitals == :turkish { learned.letters['i'] = DecisionList {} }
 
+  var model = Model { learned, transcript: Transcript {} }
   model.teach(samples)
   model
 }
@@ -55,10 +52,10 @@ pub fn train(samples: [Text], capitals: Capitals = :standard) -> Model {
 // samples followed by these.
 pub fn Model.teach(edit self, samples: [Text]) {
   start = training.Start { entry: @transcript.entries.size, sentence: @transcript.sentences.size }
-  for sample in samples { @transcript.record(sample, @capitals) }
+  for sample in samples { @transcript.record(sample, @learned.capitals) }
 
-  training.learn_words(edit @words, @transcript, start)
-  training.learn_letters(edit @letters, @transcript, start)
+  training.learn_words(edit @learned.words, @transcript, start)
+  training.learn_letters(edit @learned.letters, @transcript, start)
 }
 
 // Returns bytes that `load` turns back into this model. They hold the samples' wording, apart from
@@ -85,13 +82,13 @@ pub fn load(saved: [u8]) -> Model fails LoadError {
 
 // Returns the words that the samples spell in more than one way, in order and without accents.
 pub fn Model.ambiguous_words(self) -> List<Text> {
-  @words.filter_map((key, word) => if word.is_ambiguous { copy key } else { none }).sorted()
+  @learned.words.filter_map((key, word) => if word.is_ambiguous { copy key } else { none }).sorted()
 }
 
 // Returns a word's ranked clues, with the strongest first, whatever the word's case and accents.
 // The list is empty if the word wasn't in the samples.
 pub fn Model.rules(self, word: Str) -> List<Rule> {
-  known = @words.get(tokens.key_of(word)) else return []
+  known = @learned.words.get(tokens.key_of(word)) else return []
   known.list.ranked()
 }
 
@@ -113,13 +110,13 @@ pub fn Model.restore(
   threshold: Strength = default_threshold,
   house_spellings: [Text] = [],
 ) -> Restored {
-  spec house_list = house.read_list(house_spellings, @capitals)
-  spec due = @rulings(house_list, text, tokens.sentences(text).remaining())
+  spec house_list = house.read_list(house_spellings, @learned.capitals)
+  spec due = rulings.of_sentences(@learned, house_list, text, tokens.sentences(text).remaining())
 
   claim strip(result.text) == strip(text)
   claim letters.only_gains_accents(text, result.text)
   claim result.text.bytes == decisions.rewritten(text, result.decisions)
-  claim are_sound(result.decisions, text, threshold, @capitals)
+  claim are_sound(result.decisions, text, threshold, @learned.capitals)
 
   // No word or letter is skipped, and each is decided by the strongest clue that matches it.
   claim identical(followed(result.decisions), due)
@@ -128,7 +125,7 @@ pub fn Model.restore(
   claim every token in tokens.sentences(text).tokens() {
     if token.kind != :word { avoid(followed(result.decisions), token) }
   } by {
-    rulings_avoid(self, house_list, text, token)
+    rulings.rulings_avoid(@learned, house_list, text, token)
   }
 
   // An empty list has no word.
@@ -140,26 +137,32 @@ pub fn Model.restore(
       leave_to_list(followed(result.decisions), token, spelling)
     }
   } by {
-    list_rules_alone(self, house_list, text, token)
+    rulings.list_rules_alone(@learned, house_list, text, token)
   }
 
-  listed = house.read_list(house_spellings, @capitals)
+  listed = house.read_list(house_spellings, @learned.capitals)
   var made = List<Decision>()
   for sentence in tokens.sentences(text) {
-    invariant are_sound(made, text, threshold, @capitals)
-    invariant identical(followed(made) + @rulings(listed, text, _rest.remaining()), due)
+    invariant are_sound(made, text, threshold, @learned.capitals)
+    invariant identical(
+      followed(made) + rulings.of_sentences(@learned, listed, text, _rest.remaining()),
+      due,
+    )
 
     spec earlier = followed(made)
     for at, token in sentence {
-      invariant identical(followed(made), earlier + @rulings_before(listed, text, sentence, at))
+      invariant identical(
+        followed(made),
+        earlier + rulings.of_tokens(@learned, listed, text, sentence, at),
+      )
 
       if token.kind != :word { continue }
       if listed.get(token, text[token.start..token.end]) is some(spelling) {
-        if decide_listed(spelling, text, token, threshold, @capitals) is some(decision) {
+        if decide_listed(spelling, text, token, threshold, @learned.capitals) is some(decision) {
           made.push(decision)
         }
-      } else if @words.get(token.key) is some(known) {
-        if decide_word(known, text, sentence, at, threshold, @capitals) is some(decision) {
+      } else if @learned.words.get(token.key) is some(known) {
+        if decide_word(known, text, sentence, at, threshold, @learned.capitals) is some(decision) {
           made.push(decision)
         }
       } else if not letters.has_tonos(text[token.start..token.end]) {
@@ -209,7 +212,7 @@ fn decide_word(
 
   // This is what says that the strongest clue that matches decides.
   claim text.slice(sentence[at].start, sentence[at].end) is some(part)
-    and identical(result?.rule, word_rule(known, part, holding, capitals))
+    and identical(result?.rule, rulings.word_rule(known, part, holding, capitals))
   claim if result is some(decision) {
     decision.start == sentence[at].start and decision.end == sentence[at].end
   }
@@ -225,26 +228,26 @@ fn decide_word(
 
 // Returns a decision for each bare letter of an unseen word whose strongest clue is for an accent.
 fn Model.decide_letters(self, text: Str, token: Token, threshold: Strength) -> List<Decision> {
-  claim are_sound(result, text, threshold, @capitals)
+  claim are_sound(result, text, threshold, @learned.capitals)
   claim text.slice(token.start, token.end) is some(word)
-    and identical(followed(result), @letter_rulings(token, letters.split(word)))
+    and identical(followed(result), rulings.of_letters(@learned, token, letters.split(word)))
 
   typed = letters.split(text[token.start..token.end])
   key = token.key.char_list()
   var made = List<Decision>(), end = token.start
   for at, letter in typed {
     invariant end == token.start + typed[..at].sum(other => other.size)
-    invariant identical(followed(made), @letter_rulings(token, typed[..at]))
+    invariant identical(followed(made), rulings.of_letters(@learned, token, typed[..at]))
 
     start = end
     end += letter.size
     bare = letters.bare_char(letter) else continue
 
-    list = @letters.get(key[at]) else continue
+    list = @learned.letters.get(key[at]) else continue
     rule = list.strongest(clues.around_letter(key, at), _ => true) else continue
-    as_typed = if @capitals.is_dotless(bare) { 'ı' } else { key[at] }
+    as_typed = if @learned.capitals.is_dotless(bare) { 'ı' } else { key[at] }
     if rule.spelling != "{as_typed}" {
-      made.push(decisions.decide(text, start, end, rule, threshold, @capitals))
+      made.push(decisions.decide(text, start, end, rule, threshold, @learned.capitals))
     }
   }
 

@@ -2,6 +2,7 @@
 
 import ./letters { Capitals }
 import ./ranking { Rule, Strength }
+import ./rulings { Ruling }
 
 // `confirmed` means that the clue is for what was typed. `too_weak` means that it's below the
 // threshold, whatever it's for.
@@ -102,6 +103,11 @@ pub spec fn Decision.obeys(self, threshold: Strength) -> Bool {
 // Whether a clue that was strong enough had its own spelling's accents put on the word.
 pub spec fn Decision.follows_rule(self, capitals: Capitals) -> Bool {
   @outcome == :too_weak or @written == letters.add_accents(@typed, @rule.spelling, capitals)
+}
+
+// Where the decisions are, and which rule each followed.
+pub spec fn followed(made: [Decision]) -> [Ruling] {
+  made.map(decision => Ruling { start: decision.start, end: decision.end, rule: decision.rule })
 }
 
 // The text with each decision's part replaced by what it wrote, and the rest left alone.

@@ -1,34 +1,45 @@
 // Says which rule has to decide each part of a text. `Model.restore` is proved to follow this.
 
-part of accents
+part proofs/rulings
+
+import ./clues { Clue }
+import ./house { Spellings }
+import ./letters { Capitals }
+import ./ranking { Rule }
+import ./spellings
+import ./tokens { Token }
+import ./training { KnownWord, Learned }
 
 // A word or a letter, by its byte offsets, and the rule that decides it.
-spec data Ruling { start: Int, end: Int, rule: Rule }
+pub spec data Ruling { start: Int, end: Int, rule: Rule }
 
-spec fn followed(made: [Decision]) -> [Ruling] {
-  made.map(decision => Ruling { start: decision.start, end: decision.end, rule: decision.rule })
-}
-
-spec fn Model.rulings(self, listed: Spellings, text: Str, sentences: [[Token]]) -> [Ruling] {
+pub spec fn of_sentences(
+  learned: Learned,
+  listed: Spellings,
+  text: Str,
+  sentences: [[Token]],
+) -> [Ruling] {
   // No sentence is too long, as `Sentences.remaining` claims, but a spec has to test that itself.
   if sentences.size == 0 or sentences[0].size > Size.max_items() { return [] }
-  @rulings_before(listed, text, sentences[0], sentences[0].size)
-    + @rulings(listed, text, sentences[1..])
+  of_tokens(learned, listed, text, sentences[0], sentences[0].size)
+    + of_sentences(learned, listed, text, sentences[1..])
 }
 
-spec fn Model.rulings_before(
-  self,
+// The rulings for the tokens before `end`.
+pub spec fn of_tokens(
+  learned: Learned,
   listed: Spellings,
   text: Str,
   sentence: [Token],
   end: Int,
 ) -> [Ruling] {
   if end <= 0 { return [] }
-  @rulings_before(listed, text, sentence, end - 1) + @token_rulings(listed, text, sentence, end - 1)
+  of_tokens(learned, listed, text, sentence, end - 1)
+    + of_token(learned, listed, text, sentence, end - 1)
 }
 
-spec fn Model.token_rulings(
-  self,
+spec fn of_token(
+  learned: Learned,
   listed: Spellings,
   text: Str,
   sentence: [Token],
@@ -42,11 +53,15 @@ spec fn Model.token_rulings(
     return if spellings.agrees(typed, spelling) { [house_ruling(token, spelling)] } else { [] }
   }
 
-  known = @words.get(token.key) else {
-    return if letters.has_tonos(typed) { [] } else { @letter_rulings(token, letters.split(typed)) }
+  known = learned.words.get(token.key) else {
+    return if letters.has_tonos(typed) {
+      []
+    } else {
+      of_letters(learned, token, letters.split(typed))
+    }
   }
 
-  rule = word_rule(known, typed, clues.around_word(sentence, at), @capitals) else return []
+  rule = word_rule(known, typed, clues.around_word(sentence, at), learned.capitals) else return []
   [Ruling { start: token.start, end: token.end, rule }]
 }
 
@@ -55,7 +70,7 @@ spec fn house_ruling(token: Token, spelling: Text) -> Ruling {
   Ruling { start: token.start, end: token.end, rule }
 }
 
-spec fn word_rule(known: KnownWord, typed: Str, holding: [Clue], capitals: Capitals) -> Rule? {
+pub spec fn word_rule(known: KnownWord, typed: Str, holding: [Clue], capitals: Capitals) -> Rule? {
   rule = try known.list.best_match(holding, spelling => spellings.agrees(typed, spelling))
 
   // There's nothing to decide about a word that was typed in its only spelling.
@@ -67,39 +82,39 @@ spec fn word_rule(known: KnownWord, typed: Str, holding: [Clue], capitals: Capit
 }
 
 // `typed` is the first letters of the token, which is a word that wasn't in the samples.
-spec fn Model.letter_rulings(self, token: Token, typed: [Str]) -> [Ruling] {
+pub spec fn of_letters(learned: Learned, token: Token, typed: [Str]) -> [Ruling] {
   claim every ruling in result {
     token.start <= ruling.start and ruling.end <= token.start + typed.sum(other => other.size)
   }
 
   letter = typed.last() else return []
   before = typed[..typed.size - 1]
-  earlier = @letter_rulings(token, before)
+  earlier = of_letters(learned, token, before)
   c = letters.bare_char(letter) else return earlier
 
   key = token.key.char_list()
   bare = key.get(before.size) else return earlier
-  list = @letters.get(bare) else return earlier
+  list = learned.letters.get(bare) else return earlier
   rule = list.best_match(clues.around_letter(key, before.size), _ => true) else return earlier
 
   // A Turkish I already spells ı, so it's a clue for i that would change it.
-  as_typed = if @capitals == :turkish and c == 'I' { 'ı' } else { bare }
+  as_typed = if learned.capitals == :turkish and c == 'I' { 'ı' } else { bare }
   if rule.spelling == "{as_typed}" { return earlier }
 
   start = token.start + before.sum(other => other.size)
   earlier + [Ruling { start, end: start + letter.size, rule }]
 }
 
-spec fn avoid(rulings: [Ruling], token: Token) -> Bool {
+pub spec fn avoid(rulings: [Ruling], token: Token) -> Bool {
   every ruling in rulings { ruling.end <= token.start or token.end <= ruling.start }
 }
 
-spec fn listed_spelling(listed: Spellings, text: Str, token: Token) -> Text? {
+pub spec fn listed_spelling(listed: Spellings, text: Str, token: Token) -> Text? {
   if token.kind == :word { listed.get(token, try text.slice(token.start, token.end)) } else { none }
 }
 
 // Whether nothing but its house spelling rules any part of the word.
-spec fn leave_to_list(rulings: [Ruling], word: Token, spelling: Text) -> Bool {
+pub spec fn leave_to_list(rulings: [Ruling], word: Token, spelling: Text) -> Bool {
   every ruling in rulings {
     ruling.end <= word.start
       or word.end <= ruling.start
@@ -107,6 +122,6 @@ spec fn leave_to_list(rulings: [Ruling], word: Token, spelling: Text) -> Bool {
   }
 }
 
-spec fn touching(rulings: [Ruling], token: Token) -> [Ruling] {
+pub spec fn touching(rulings: [Ruling], token: Token) -> [Ruling] {
   rulings.filter(ruling => token.start < ruling.end and ruling.start < token.end)
 }

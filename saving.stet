@@ -23,17 +23,18 @@ fn is_short(entry: Entry) -> Bool {
 }
 
 fn write_model(edit out: Writer, model: Model) {
-  out.number(saved_capitals.find(model.capitals) else panic("every choice is listed"))
+  learned = model.learned
+  out.number(saved_capitals.find(learned.capitals) else panic("every choice is listed"))
   write_transcript(edit out, model.transcript)
 
-  out.number(model.words.size)
-  for key, known in model.words {
+  out.number(learned.words.size)
+  for key, known in learned.words {
     out.text(key)
     write_clues(edit out, known.list)
   }
 
-  out.number(model.letters.size)
-  for bare, list in model.letters {
+  out.number(learned.letters.size)
+  for bare, list in learned.letters {
     out.number(Int(bare))
     write_clues(edit out, list)
   }
@@ -62,7 +63,7 @@ fn read_model(edit input: Reader) -> Model {
   }
 
   if not input.is_at_end() or not training.can_resume(words, transcript) { fail LoadError.damaged }
-  Model { words, letters: lists, capitals, transcript }
+  Model { learned: Learned { words, letters: lists, capitals }, transcript }
 }
 
 fn write_transcript(edit out: Writer, transcript: Transcript) {

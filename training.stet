@@ -2,9 +2,17 @@
 // transcript to lists that already have the rest of it.
 
 import ./clues
-import ./letters
+import ./letters { Capitals }
 import ./ranking { DecisionList }
 import ./transcript { Transcript }
+
+// All that a text is decided by, apart from a caller's list. `words` is by each word's key, and
+// `letters` by each bare letter.
+pub data Learned {
+  words: Map<Text, KnownWord>,
+  letters: Map<Char, DecisionList>,
+  capitals: Capitals,
+}
 
 pub type KnownWord { pub readonly is_ambiguous: Bool, pub readonly list: DecisionList }
   // So a word that isn't ambiguous can be decided without looking around it.

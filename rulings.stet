@@ -13,6 +13,10 @@ import ./training { KnownWord, Learned }
 // A word or a letter, by its byte offsets, and the rule that decides it.
 pub spec data Ruling { start: Int, end: Int, rule: Rule }
 
+pub spec fn of_text(learned: Learned, listed: Spellings, text: Str) -> [Ruling] {
+  of_sentences(learned, listed, text, tokens.sentences(text).remaining())
+}
+
 pub spec fn of_sentences(
   learned: Learned,
   listed: Spellings,

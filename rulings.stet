@@ -37,19 +37,19 @@ pub spec fn of_tokens(
   sentence: [Token],
   end: Int,
 ) -> [Ruling] {
-  if end <= 0 { return [] }
+  token = sentence.get(end - 1) else return []
   of_tokens(learned, listed, text, sentence, end - 1)
-    + of_token(learned, listed, text, sentence, end - 1)
+    + of_token(learned, listed, text, token, clues.around_word(sentence, end - 1))
 }
 
+// A token's own rulings, at a place where these clues hold.
 spec fn of_token(
   learned: Learned,
   listed: Spellings,
   text: Str,
-  sentence: [Token],
-  at: Int,
+  token: Token,
+  holding: [Clue],
 ) -> [Ruling] {
-  token = sentence.get(at) else return []
   if token.kind != :word { return [] }
 
   typed = text.slice(token.start, token.end) else return []
@@ -65,7 +65,7 @@ spec fn of_token(
     }
   }
 
-  rule = word_rule(known, typed, clues.around_word(sentence, at), learned.capitals) else return []
+  rule = word_rule(known, typed, holding, learned.capitals) else return []
   [Ruling { start: token.start, end: token.end, rule }]
 }
 

@@ -1,3 +1,5 @@
+import ./tests/helpers { explained }
+
 fn spanish() -> Model {
   train([
     "Esta casa es grande. Esta mesa es azul. Me gusta esta casa. Vivo en esta calle.",
@@ -55,8 +57,6 @@ test "context runs past other punctuation, and past line breaks" {
   expect learned.has(:previous_words("uno", mark))
   expect learned.has(:next_words(mark, "dos"))
 }
-
-fn explained(restored: Restored) -> List<Text> { restored.decisions.map(decision => "{decision}") }
 
 test "context settles an ambiguous word, and the clue is named" {
   restored = spanish().restore("Hoy el nino esta en esta casa.")

@@ -1,4 +1,5 @@
 import ./spellings
+import ./tests/helpers { all_chars, all_letters }
 
 test strip {
   ""                      => ""
@@ -17,10 +18,9 @@ test "stripping twice is the same as stripping once" (text: Text) {
 
 test "a letter strips to the same thing whether it's composed or not" {
   set_time_limit(120s)
-  for code in 0..0x1_0000 {
-    c = Char.of(u32(code)) else continue
+  for c in all_letters() {
     parts = unicode.nfd("{c}")
-    if unicode.is_letter(c) and parts.chars.any(is_accent) { expect strip("{c}") == strip(parts) }
+    if parts.chars.any(is_accent) { expect strip("{c}") == strip(parts) }
   }
 }
 
@@ -48,8 +48,7 @@ fn plainly_stripped(c: Char) -> Text {
 
 test "every character of Unicode loses its accents and strokes, and nothing else" {
   set_time_limit(120s)
-  for code in 0..=0x10_ffff {
-    c = Char.of(u32(code)) else continue
+  for c in all_chars() {
     if unicode.category(c) is :unassigned | :private_use {
       expect strip("{c}") == "{c}"
     } else {

@@ -1,3 +1,5 @@
+import ./tests/helpers { all_chars }
+
 fn keys(text: Str) -> Text {
   sentences(text).map(sentence => sentence.map(token => token.key).join(" ")).join(" | ")
 }
@@ -56,8 +58,7 @@ test "tokens are in order, and leave out only spaces and invisible characters" (
 
 test "a word's key has one character for each of its letters, whatever accents they have" {
   set_time_limit(120s)
-  for code in 0..=0x10_ffff {
-    c = Char.of(u32(code)) else continue
+  for c in all_chars() {
     if not continues_alphanumeric(c) { continue }
 
     word = "a{c}\u{301}b"
@@ -104,9 +105,7 @@ fn is_one_address(text: Str) -> Bool { keys(text) == "<address>" }
 // These are all the characters that are seen and aren't spaces, apart from @, which would make an
 // address of any run.
 fn printed_chars() -> List<Char> {
-  List
-    .filled_by(0x11_0000, code => Char.of(u32(code)))
-    .filter_map(c => c)
+  all_chars()
     .filter(c => unicode.category(c) is not :unassigned | :private_use)
     .filter(c => c != '@' and not is_blank(c))
 }

@@ -1,6 +1,7 @@
 // Tries domains, file names and paths, which an accent would break.
 
 import accents { Model, Restored }
+import ./helpers { all_runs }
 
 fn spanish() -> Model {
   accents.train(["El camión llegó. Él oyó la canción y la música."])
@@ -129,15 +130,9 @@ fn expect_kept_if_address(model: Model, run: [Piece]) {
 test "every short run of text is left alone if it's an address, and restored if it isn't" {
   set_time_limit(120s)
   model = accents.train(["ñ"])
-  choices = Piece.all.size
 
   // The invisible piece makes these cover the shorter runs too.
-  for number in 0..choices.pow(5) {
-    expect_kept_if_address(
-      model,
-      List.filled_by(5, at => Piece.all[number / choices.pow(at) % choices]),
-    )
-  }
+  for run in all_runs(Piece.all, 5) { expect_kept_if_address(model, run) }
 }
 
 test "the same goes for longer runs of text" (run: List<Piece>) {

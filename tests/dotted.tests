@@ -2,6 +2,7 @@
 
 import accents { Capitals, Restored }
 import unicode
+import ./helpers { all_letters, reasons }
 
 const sample = "i\u{307}zmir i\u{307}çin izmir"
 
@@ -25,9 +26,8 @@ test "with Turkish capitals, it gives I its dot as one character" {
 
 test "a sample teaches the same whether or not a tool has put it in lower case" {
   set_time_limit(120s)
-  for code in 0..=0x10_ffff {
-    c = Char.of(u32(code)) else continue
-    if not unicode.is_letter(c) or unicode.lower("{c}") == "{c}" { continue }
+  for c in all_letters() {
+    if unicode.lower("{c}") == "{c}" { continue }
 
     word = "n{c}n"
     expect accents.train([unicode.lower(word)]).save() == accents.train([word]).save()
@@ -38,10 +38,6 @@ test "a sample teaches the same whether or not a tool has put it in lower case" 
 fn pattern_of(picks: [u8]) -> Text {
   pieces = ["*", "*", "i", "I", "ı", "í", "c", "ç", " ", " "]
   "c" + picks.map(pick => pieces[Int(pick) % pieces.size]).join("")
-}
-
-fn reasons(restored: Restored) -> List<(accents.Rule, accents.Outcome)> {
-  restored.decisions.map(decision => (decision.rule, decision.outcome))
 }
 
 test "however its dot is written, an i counts as İ does in a sample, a list and a text" (

@@ -4,6 +4,7 @@
 import accents { Capitals, Model }
 import crc
 import leb128
+import ./helpers { expect_changes_replay }
 
 const sample = "Él está, el ΟΔΟΣ esta 7 a@b. Isı anticonstitucionalísimamentelarguísimo el."
 
@@ -26,13 +27,11 @@ fn expect_rules(model: Model) {
   expect accents.strip(restored.text) == accents.strip(typed)
   for kept in [" ΟΔΟΣ é", " el@b.es ", "á"] { expect restored.text.contains(kept) }
 
-  var replayed = copy typed
-  for change in reverse restored.changes() {
+  expect_changes_replay(typed, restored)
+  for change in restored.changes() {
     expect change.rule.strength >= 0.6 and 0 < change.rule.hits <= change.rule.cases
-    replayed.replace_range(change.start, change.end, change.written)
   }
 
-  expect replayed == restored.text
   for word in model.ambiguous_words() {
     expect model.rules(word).map(rule => -rule.strength).is_sorted()
   }

@@ -3,6 +3,7 @@
 
 import accents { Capitals, Restored }
 import unicode
+import ./helpers { all_letters }
 
 test "a Greek word in capitals stays as typed, and teaches no spelling" {
   model = accents.train(["ΚΟΣΜΟΣ ΚΟΣΜΟΣ κόσμος ή"])
@@ -43,10 +44,7 @@ fn is_greek_capital(c: Char) -> Bool {
 test "every Greek capital, and no other letter, makes a word that's left alone" {
   set_time_limit(120s)
   model = accents.train(["ά"], each(Capitals.all))
-  for code in 0..=0x10_ffff {
-    c = Char.of(u32(code)) else continue
-    if not unicode.is_letter(c) { continue }
-
+  for c in all_letters() {
     if is_greek_capital(c) {
       typed = "Α{c} {c}Α\u{ad} Α\u{ad}{unicode.nfd("{c}")}Α"
       expect model.restore(typed, 0.0) == Restored { text: typed, decisions: [] }
@@ -114,9 +112,8 @@ fn expect_kept_if_stressed(model: accents.Model, letter: Str) {
 test "a Greek vowel with an acute, and no other letter, keeps letter clues from its word" {
   set_time_limit(120s)
   model = accents.train(["ñ"])
-  for code in 0x80..=0x10_ffff {
-    c = Char.of(u32(code)) else continue
-    if not unicode.is_letter(c) or unicode.is_default_ignorable(c) { continue }
+  for c in all_letters() {
+    if Int(c) < 0x80 or unicode.is_default_ignorable(c) { continue }
 
     expect_kept_if_stressed(model, "{c}")
     expect_kept_if_stressed(model, "{c}\u{301}")

@@ -4,6 +4,7 @@
 import accents { Capitals, Model }
 import random
 import unicode
+import ./helpers { all_chars }
 
 // Most of these have a twin, so that words become ambiguous and letters gain accents as a run goes
 // on. The rest are tokens of every other kind, and the oddest that there are.
@@ -89,9 +90,7 @@ test "a model of any text at all can be saved, loaded and taught" (first: Text, 
 test "a model loads whatever character its words begin with, end with or have inside" {
   set_time_limit(120s)
   var sample = ""
-  for code in 0..=0x10_ffff {
-    c = Char.of(u32(code)) else continue
-
+  for c in all_chars() {
     // These large groups are all alike, and no case or accent applies to them.
     is_plain = unicode.category(c) is :unassigned | :private_use | :other_letter
     if is_plain and unicode.nfd("{c}") == "{c}" and not unicode.is_default_ignorable(c) { continue }

@@ -1,8 +1,7 @@
 // Tries lists of house spellings, which overrule the samples for one call.
 
 import accents { Capitals, Decision, Restored, Rule }
-
-fn explained(restored: Restored) -> List<Text> { restored.decisions.map(decision => "{decision}") }
+import ./helpers { explained }
 
 fn outcomes(restored: Restored) -> List<accents.Outcome> {
   restored.decisions.map(decision => decision.outcome)

@@ -2,6 +2,7 @@
 
 import accents { Capitals }
 import unicode
+import ./helpers { all_chars, reasons }
 
 test "a soft hyphen doesn't split a typed word" {
   model = accents.train(["La estación está aquí."])
@@ -21,10 +22,6 @@ test "a byte order mark doesn't hide the start of the first sentence" {
 }
 
 fn without(hidden: Str, text: Str) -> Text { text.replace(hidden, "") }
-
-fn reasons(restored: accents.Restored) -> List<(accents.Rule, accents.Outcome)> {
-  restored.decisions.map(decision => (decision.rule, decision.outcome))
-}
 
 // Expects the same answer with `hidden` in the sample and the typed text as without it.
 fn expect_no_effect(hidden: Str, sample: Str, typed: Str, capitals: Capitals = :standard) {
@@ -73,9 +70,7 @@ const full_typed =
 
 test "that goes for each character that Unicode says to ignore" {
   set_time_limit(120s)
-  for code in 0..=0x10_ffff {
-    c = Char.of(u32(code)) else continue
-
+  for c in all_chars() {
     // U+034F is an accent by NOTES.md, and U+200B is tried below.
     if not unicode.is_default_ignorable(c) or c is '\u{34f}' | '\u{200b}' { continue }
     expect_no_effect("{c}", riddled(full_sample, "{c}"), riddled(full_typed, "{c}"))

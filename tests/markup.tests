@@ -2,6 +2,7 @@
 
 import accents { Model, Restored }
 import unicode
+import ./helpers { all_runs }
 
 fn trained() -> Model { accents.train(["número à entrée"]) }
 
@@ -93,13 +94,9 @@ fn expect_only_names_kept(model: Model, run: [Piece]) {
 test "in every short run of text, the names are left alone and the other words aren't" {
   set_time_limit(120s)
   model = accents.train(["ñ"])
-  choices = Piece.all.size
 
   // The invisible piece makes these cover the shorter runs too.
-  for number in 0..choices.pow(5) {
-    run = List.filled_by(5, at => Piece.all[number / choices.pow(at) % choices])
-    expect_only_names_kept(model, run)
-  }
+  for run in all_runs(Piece.all, 5) { expect_only_names_kept(model, run) }
 }
 
 test "the same goes for longer runs of text" (run: List<Piece>) {

@@ -2,6 +2,7 @@
 
 import accents { Capitals, Clue, Restored }
 import unicode
+import ./helpers { all_runs }
 
 test "a numeral gains no dot with Turkish capitals, though a word does" {
   restored = accents.train(["iki bir"], capitals: :turkish).restore("II. Mehmet, XIX. IKI")
@@ -38,10 +39,9 @@ const letters = ["I", "V", "X", "L", "i", "x", "İ", "Í", "I\u{301}", "Ι", "I\
 test "every short word is left alone if it's a numeral, and is learned and listed if it isn't" {
   capitals = each(Capitals.all)
   model = accents.train(["í ṽ ẍ"], capitals)
-  choices = letters.size
   for size in 1..=3 {
-    for number in 0..choices.pow(size) {
-      word = List.filled_by(size, at => letters[number / choices.pow(at) % choices]).join("")
+    for run in all_runs(letters, size) {
+      word = run.join("")
 
       // The other two are Greek words in capitals.
       is_left_alone = is_numeral(word) or word is "ΙΙ" | "ΙΙΙ"

@@ -3,6 +3,7 @@
 import accents { Capitals }
 import random
 import unicode
+import ./helpers { all_letters, expect_changes_replay }
 
 const pieces = [
   "a",
@@ -59,13 +60,7 @@ fn expect_rules(model: accents.Model, text: Str, list: [Text] = []) {
   after = accents_by_letter(restored.text)
   for at, typed in accents_by_letter(text) { expect typed.is_empty() or after[at] == typed }
 
-  var replayed = copy text
-  for change in reverse restored.changes() {
-    expect text[change.start..change.end] == change.typed and change.written != change.typed
-    replayed.replace_range(change.start, change.end, change.written)
-  }
-
-  expect replayed == restored.text
+  expect_changes_replay(text, restored)
 }
 
 test "only bare letters change, and every change is reported" (sample: List<u8>, typed: List<u8>) {
@@ -194,10 +189,9 @@ test "letters with strokes come back from plain ASCII" {
 test "every accented letter is restored in known and unseen words, and gains nothing once typed" {
   set_time_limit(120s)
   capitals = each(Capitals.all)
-  for code in 0..=0x10_ffff {
-    c = Char.of(u32(code)) else continue
+  for c in all_letters() {
     bare = accents.strip("{c}")
-    if not unicode.is_letter(c) or bare == "{c}" { continue }
+    if bare == "{c}" { continue }
 
     // README.md says that I only gets its dot with Turkish capitals.
     wanted = if c == 'İ' and capitals == :standard { "I" } else { "{c}" }

@@ -1,12 +1,12 @@
 // Tries teaching a model more samples, whether or not it's saved and loaded before and after.
 
-import accents { Capitals, Clue, Model, Outcome, Restored }
+import accents { Capitals, Clue, Model, Restored, Rule }
+import ./helpers { reasons }
 
-// What the ticket says of a decision: its outcome, its clue, and that clue's hits and cases.
-type Reason = (Outcome, Clue, Int, Int)
-
-fn reasons(restored: Restored) -> List<Reason> {
-  restored.decisions.map(made => (made.outcome, made.rule.clue, made.rule.hits, made.rule.cases))
+// The rule for a clue that was right in `hits` of its `cases`.
+fn rule(take clue: Clue, spelling: Str, hits: Int, cases: Int) -> Rule {
+  strength = F64(10 * hits + 1) / F64(10 * cases + 2)
+  Rule { clue, spelling, strength, hits, cases }
 }
 
 fn perhaps_reloaded(take model: Model) -> Model {
@@ -28,8 +28,10 @@ test "a word that gains a second spelling has context clues from the old samples
   model = taught(before, "Ana está en casa.")
   expect model.ambiguous_words() == ["esta"]
   expect model.restore(typed).text == "Ana está en esta casa"
-  expect reasons(model.restore(typed))
-    == [(:changed, :previous_word("ana"), 1, 1), (:confirmed, :next_word("casa"), 2, 2)]
+  expect reasons(model.restore(typed)) == [
+    (:changed, rule(:previous_word("ana"), "está", 1, 1)),
+    (:confirmed, rule(:next_word("casa"), "esta", 2, 2)),
+  ]
 }
 
 test "a letter that gains its first accent has letter clues from the old words" {
@@ -39,7 +41,7 @@ test "a letter that gains its first accent has letter clues from the old words" 
   restored = taught(before, "camión").restore("avion radio")
   expect restored.text == "avión radio"
   expect restored.decisions.map(made => (made.start, made.end)) == [(3, 4)]
-  expect reasons(restored) == [(:changed, :letters("", "n"), 1, 1)]
+  expect reasons(restored) == [(:changed, rule(:letters("", "n"), "ó", 1, 1))]
   expect accents.train(["camión"]).restore("avion radio").text == "avión radió"
 }
 
@@ -51,7 +53,8 @@ test "a sample that's taught twice counts twice, but only once for its letters" 
 
   restored = taught(before, "canción").restore("cancion nacion", 0.95)
   expect restored.text == "canción nacion"
-  expect reasons(restored) == [(:changed, :usual, 2, 2), (:too_weak, :letters("", ""), 1, 1)]
+  expect reasons(restored)
+    == [(:changed, rule(:usual, "canción", 2, 2)), (:too_weak, rule(:letters("", ""), "ó", 1, 1))]
   expect restored.decisions[1].typed == "o"
 }
 
@@ -59,18 +62,18 @@ test "a model is taught with the capitals that it was trained with" {
   model = taught(accents.train(["İzmir güzel."], capitals: :turkish), "Işık var.")
   restored = model.restore("Izmir isik")
   expect restored.text == "İzmir ışık"
-  expect reasons(restored) == [(:changed, :usual, 1, 1), (:changed, :usual, 1, 1)]
+  expect reasons(restored)
+    == [(:changed, rule(:usual, "izmir", 1, 1)), (:changed, rule(:usual, "ışık", 1, 1))]
 }
 
 test "context doesn't run from an old sample into a new one" {
   model = taught(accents.train(["el sol, el mar, para"]), "él canta")
   stays = model.restore("para el")
   expect stays.text == "para el"
-  expect reasons(stays) == [(:too_weak, :usual, 2, 3)]
-  expect stays.decisions[0].rule.spelling == "el"
+  expect reasons(stays) == [(:too_weak, rule(:usual, "el", 2, 3))]
 
   expect model.restore("el canta").text == "él canta"
-  expect reasons(model.restore("el canta")) == [(:changed, :next_word("canta"), 1, 1)]
+  expect reasons(model.restore("el canta")) == [(:changed, rule(:next_word("canta"), "él", 1, 1))]
 }
 
 test "a model that was trained on nothing can be taught" {

@@ -1,12 +1,11 @@
 // Tries Turkish capitals, where I goes with ı and İ with i.
 
 import accents { Model, Restored }
+import ./helpers { explained }
 
 const sample = "İzmir güzel. Işık var."
 
 fn turkish(text: Str) -> Model { accents.train([copy text], capitals: :turkish) }
-
-fn explained(restored: Restored) -> List<Text> { restored.decisions.map(decision => "{decision}") }
 
 test "I gains its dot where the spelling has i, and not where it has ı" {
   restored = turkish(sample).restore("Izmir IZMIR izmir Isik ISIK isik")

@@ -120,25 +120,9 @@ test "a typed accent is kept against the strongest clue, and the rest of its wor
   expect spanish().restore("nìno").decisions.is_empty()
 }
 
-test "case, spacing, addresses and identifiers are left alone" {
-  restored = spanish().restore("  NINO,\r\n\tNino nino@camion.es nino_2 🙂")
-  expect restored.text == "  NIÑO,\r\n\tNiño nino@camion.es nino_2 🙂"
-}
-
-test "an address is left alone whatever its case" {
-  address = each("www.camion.es", "Www.camion.es", "WWW.CAMION.ES", "HTTP://CAMION.ES")
-  expect spanish().restore("{address} camion").text == "{address} camión"
-}
-
-test "a Greek word that ends in sigma is the same word in capitals" {
-  model = train(["ο κόσμος", "ουρανός καιρός"])
-  expect model.rules("ΚΟΣΜΟΣ") == model.rules("κοσμος")
-
-  // These have one small letter, or they would be left alone.
-  expect model.restore("κΟΣΜΟΣ").text == "κΌΣΜΟΣ"
-  expect train(["κΌΣΜΟΣ"]).rules("κοσμος").map(rule => rule.spelling) == ["κόσμος"]
-  expect train(["καιρός ο"]).restore("λΑΟΣ").changes().map(change => change.rule.clue)
-    == [:letters("", "ς")]
+test "case, spacing and identifiers are left alone" {
+  restored = spanish().restore("  NINO,\r\n\tNino nino_2 🙂")
+  expect restored.text == "  NIÑO,\r\n\tNiño nino_2 🙂"
 }
 
 test "samples may have their accents decomposed" {
@@ -197,9 +181,4 @@ test "a clue learned beside a low or an angled single quote matches a typed one"
 
 test "the apostrophe that Unicode calls a letter separates words like any other" {
   expect train(["jusquʼà demain", "il a faim"]).restore("jusqu'a mardi").text == "jusqu'à mardi"
-}
-
-test "a sentence that ends in an address stops before any bracket or quote" {
-  closer = each("}", ">", "›")
-  expect not clues_of("el", "ana@x.es.{closer} Él ve el pan").has(:previous_word("<address>"))
 }

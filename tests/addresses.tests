@@ -1,4 +1,4 @@
-// Tries domains, file names and paths, which an accent would break.
+// Tries web and e-mail addresses, domains, file names and paths, which an accent would break.
 
 import accents { Model, Restored }
 import ./helpers { all_runs }
@@ -10,6 +10,15 @@ fn spanish() -> Model {
 test "a domain, a file name or a path stays as typed" {
   typed = "camion.es cancion.mp3 (/musica/cancion) ~/musica ../musica .cancion"
   expect spanish().restore(typed) == Restored { text: typed, decisions: [] }
+}
+
+test "an e-mail address stays as typed" {
+  expect accents.train(["niño camión"]).restore("Nino nino@camion.es").text == "Niño nino@camion.es"
+}
+
+test "an address is left alone whatever its case" {
+  address = each("www.camion.es", "Www.camion.es", "WWW.CAMION.ES", "HTTP://CAMION.ES")
+  expect spanish().restore("{address} camion").text == "{address} camión"
 }
 
 test "other words beside a dot or a slash are restored" {
@@ -27,6 +36,12 @@ test "a file name is an address in a clue, and may end a sentence" {
   expect after.text == "Ve notas.txt. El"
   expect after.decisions.map(decision => (decision.outcome, decision.rule.clue))
     == [(:confirmed, :previous_word("<start>"))]
+}
+
+test "a sentence that ends in an address stops before any bracket or quote" {
+  closer = each("}", ">", "›")
+  learned = accents.train(["ana@x.es.{closer} Él ve el pan"]).rules("el").map(rule => rule.clue)
+  expect not learned.has(:previous_word("<address>"))
 }
 
 test "a file name or a path in a sample teaches no spelling" {

@@ -1,5 +1,5 @@
-// Tries Greek words in capitals, which are written without their accents, and those that already
-// have their accent.
+// Tries Greek words: those in capitals, which are written without their accents, those that end in
+// sigma, and those that already have their accent.
 
 import accents { Capitals, Restored }
 import unicode
@@ -63,6 +63,17 @@ test "every Greek capital, and no other letter, makes a word that's left alone" 
 test "a single capital is one letter, whatever accents or invisible characters follow it" {
   sample = each("Ή", "Η\u{301}", "Η\u{ad}\u{301}\u{ad}")
   expect accents.train([sample]).restore("Η Η\u{ad} η").text == "Ή Ή\u{ad} ή"
+}
+
+test "a Greek word that ends in sigma is the same word in capitals" {
+  model = accents.train(["ο κόσμος", "ουρανός καιρός"])
+  expect model.rules("ΚΟΣΜΟΣ") == model.rules("κοσμος")
+
+  // These have one small letter, or they would be left alone.
+  expect model.restore("κΟΣΜΟΣ").text == "κΌΣΜΟΣ"
+  expect accents.train(["κΌΣΜΟΣ"]).rules("κοσμος").map(rule => rule.spelling) == ["κόσμος"]
+  expect accents.train(["καιρός ο"]).restore("λΑΟΣ").changes().map(change => change.rule.clue)
+    == [:letters("", "ς")]
 }
 
 test "an unseen word that has its tonos stays as typed, and isn't reported" {

@@ -1,4 +1,7 @@
 // Tries texts that are far longer than generated ones, to catch a limit on counts or positions.
+//
+// A test that sets no time limit has a limit on steps, which work that grows as a square exceeds.
+// So the tests that don't set one also check that the work keeps in proportion.
 
 import accents
 
@@ -24,19 +27,16 @@ test "every letter of a long word is learned from and restored" {
   expect restored.decisions.last()?.rule.cases == times
 }
 
-// This sets no time limit, for the same reason as the last test.
 test "an address may begin with very many dots or brackets" {
   typed = each("(", "..N", "(/").repeat(times) + "/n.n"
   expect accents.train(["ñ"]).restore("{typed} n").text == "{typed} ñ"
 }
 
-// This has the same limit on steps.
 test "very many slashes may follow very many brackets, and make no path" {
   typed = "⟨".repeat(times) + "a/".repeat(times)
   expect accents.train(["ñ"]).restore("{typed}n").text == "{typed}ñ"
 }
 
-// This has the same limit on steps.
 test "very many invisible characters may come between a name and its marks" {
   hidden = each("\u{ad}", "\u{200b}").repeat(times)
   typed = "%{hidden}({hidden}n n{hidden}= "
@@ -71,14 +71,12 @@ fn part_of(plenty: Plenty, number: Int) -> Text {
   }
 }
 
-// This sets no time limit, so it has a limit on steps, which work that grows as a square exceeds.
 test "the work keeps in proportion to the samples, whatever they have plenty of" {
   plenty = each(Plenty.all)
   sample = "a" + List.filled_by(120_000, number => part_of(plenty, number)).join("")
   expect accents.train([sample]).restore(sample, 1.0).text == sample
 }
 
-// This has the same limit on steps.
 test "so does the work of saving, loading and teaching" {
   plenty = each(Plenty.all)
   sample = "a" + List.filled_by(40_000, number => part_of(plenty, number)).join("")
@@ -94,7 +92,7 @@ test "a sentence that brings no new accent is taught without going through the o
   expect model.rules("a").first_where(rule => rule.clue == :usual)?.cases == 120_000
 }
 
-// This has the same limit on steps, which searching the list for each word would exceed.
+// Searching the list for each word would exceed the limit on steps.
 test "every word of a long list is used, in many entries or in one" {
   words = List.filled_by(times, number => "ñ{name(number)}")
   prose = words.join(" ")

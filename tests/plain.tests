@@ -316,13 +316,15 @@ fn unless_for(typed: Str, rule: Rule?) -> Rule? {
   if rule?.spelling == typed { none } else { rule }
 }
 
-// Returns the model as it's trained at once, as it's taught a sample at a time, and once loaded.
+// Some tools write İ in lower case as an i and a combining dot, which teaches just what İ does.
+fn with_combining_dots(sample: Str) -> Text { sample.replace("İ", "i\u{307}") }
+
+// Returns three models that have to answer alike. The first is trained at once. The second is
+// taught a sample at a time, with each İ respelled as above. The third is that one, once loaded.
 fn models_of(training: Training) -> List<Model> {
   samples = training.samples.map(sample => written_out(sample))
   var taught = accents.train([], training.capitals)
-
-  // An i with a combining dot teaches what İ does.
-  for sample in samples { taught.teach([sample.replace("İ", "i\u{307}")]) }
+  for sample in samples { taught.teach([with_combining_dots(sample)]) }
   [accents.train(samples, training.capitals), taught, accents.load(taught.save())]
 }
 

@@ -110,6 +110,11 @@ test "with Turkish capitals, a listed i is dotted" {
   expect model.restore("vim VIM VİM", house_spellings: ["VIM"]).text == "vım VIM VİM"
 }
 
+test "with Turkish capitals, a listed I is dotless, even in a foreign name" {
+  model = accents.train([], capitals: :turkish)
+  expect model.restore("intel", house_spellings: ["Intel"]).text == "ıntel"
+}
+
 test "the last spelling stands, in one entry or in several, even if it came before" {
   model = accents.train([])
   expect model.restore("esta", house_spellings: ["está", "ésta", "está"]).text == "está"

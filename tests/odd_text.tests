@@ -175,6 +175,17 @@ test "a sample in any of these languages comes back as it was written" {
   expect accents.train([sample]).restore(accents.strip(sample)).text == sample
 }
 
+test "an apostrophe that's typed in place of an accent stays beside it" {
+  expect accents.train(["la città"]).restore("la citta'").text == "la città'"
+}
+
+test "Romanian's two forms of an accented s are rival spellings" {
+  model = accents.train(["ea \u{219}i el. tu \u{15f}i eu."])
+  expect model.ambiguous_words() == ["si"]
+  expect model.restore("ea si el. tu si eu. noi si voi").text
+    == "ea \u{219}i el. tu \u{15f}i eu. noi si voi"
+}
+
 test "letters with strokes come back from plain ASCII" {
   (sample, typed) = each(
     ("Đà Nẵng rất đẹp", "Da Nang rat dep"),

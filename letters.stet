@@ -15,7 +15,7 @@ pub fn Capitals.is_dotless(self, c: Char) -> Bool { self == :turkish and c == 'I
 
 // Whether the word has that capital. No other ASCII letter needs Unicode's rules, so ASCII text
 // without it can take a shortcut.
-pub fn Capitals.has_dotless(self, word: Str) -> Bool { self == :turkish and word.has('I') }
+pub fn has_dotless(word: Str, capitals: Capitals) -> Bool { capitals == :turkish and word.has('I') }
 
 // Past this character, the only letters that are composed with an accent are those in `far_base`.
 const last_listed = 0x212b
@@ -138,7 +138,7 @@ pub fn add_accents(typed: Str, wanted: Str, capitals: Capitals) -> Text {
 
   // Most spellings have nothing to give, and a list of house spellings may bring every word here.
   proof gains_nothing(utf8_chars(typed))
-  if wanted.bytes.is_ascii() and not capitals.has_dotless(typed) { return typed }
+  if wanted.bytes.is_ascii() and not has_dotless(typed, capitals) { return typed }
 
   typed_letters = split(typed)
   wanted_letters = split(wanted)

@@ -2,12 +2,12 @@
 // `spelling_of` gives them the same text, apart from one allowance for older models, at the end.
 
 import unicode
-import ./letters { Capitals, bare_char, is_accent, split, visible }
+import ./letters { Capitals, bare_char, has_dotless, is_accent, split, visible }
 
 // Returns the word in the form that spellings are learned and compared in. That's what's visible of
 // it, in lower case and with its accents composed.
 pub fn spelling_of(word: Str, capitals: Capitals) -> Text {
-  if word.bytes.is_ascii() and not capitals.has_dotless(word) { return word.lower_ascii() }
+  if word.bytes.is_ascii() and not has_dotless(word, capitals) { return word.lower_ascii() }
 
   seen = visible(word)
   parts = split(seen)
